@@ -1,0 +1,26 @@
+import ./ice { Ground, Sheet }
+import ./lattice { Node, Seam, cell_count, columns, rows }
+
+pub fn at(x: Int, y: Int) -> Node { Node { x, y } }
+
+// Unbroken ice between a north shore and a south shore, which are each one row deep.
+pub fn channel() -> List<Ground> {
+  List.filled_by(cell_count, cell => if 0 < cell / columns < rows - 1 {
+    Ground.ice
+  } else {
+    Ground.land
+  })
+}
+
+// The seams of a crack that goes through these nodes.
+pub fn seams_through(stops: [Node]) -> List<Seam> {
+  var seams = List<Seam>()
+  for i in 1..stops.size {
+    nodes = lattice.line(stops[i - 1], stops[i])
+    for k in 1..nodes.size { seams.push(lattice.seam_along(nodes[k - 1], nodes[k])) }
+  }
+
+  seams
+}
+
+pub fn water_in(sheet: Sheet) -> Int { sheet.ground.count(ground => ground == :water) }

@@ -1,0 +1,62 @@
+part of ice
+
+// The search has marked every neighbor that this cell holds.
+spec fn has_spread(ground: Grounds, cracked: Cracks, held: [Bool], cell: Cell) -> Bool {
+  require held.size == cell_count
+
+  every next in neighbors(cell) {
+    if holds(ground, cracked, cell, next) { held[next] }
+  }
+}
+
+proof fn land_is_held(ground: Grounds, cracked: Cracks, cell: Cell) {
+  require ground[cell] == :land
+  claim is_held(ground, cracked, cell)
+  prove is_bridge(ground, cracked, Path { cells: [cell] }, cell)
+}
+
+proof fn bridge_grows(ground: Grounds, cracked: Cracks, cell: Cell, next: Cell) {
+  require is_held(ground, cracked, cell)
+    and neighbors(cell).has(next)
+    and holds(ground, cracked, cell, next)
+  claim is_held(ground, cracked, next)
+  prove every path: Path {
+    if is_bridge(ground, cracked, path, cell) { is_held(ground, cracked, next) }
+  } by {
+    prove is_bridge(ground, cracked, Path { cells: path.cells + [next] }, next)
+  }
+}
+
+// Once the search has nowhere left to spread, it has marked every cell of every bridge.
+proof fn held_is_marked(ground: Grounds, cracked: Cracks, held: [Bool], cell: Cell) {
+  require held.size == cell_count and is_held(ground, cracked, cell)
+  require every c in 0..cell_count {
+    if ground[c] == :land { held[c] }
+  }
+
+  require every c in 0..cell_count {
+    if held[c] { has_spread(ground, cracked, held, c) }
+  }
+
+  claim held[cell]
+  prove every path: Path {
+    if is_bridge(ground, cracked, path, cell) { held[cell] }
+  } by {
+    prove every i in 0..path.cells.size { held[path.cells[i]] }
+  }
+}
+
+// Each cell of a bridge is held by the part that leads to it, so none of the bridge drifts away.
+proof fn stays_held(before: Grounds, cracked: Cracks, after: Grounds, cell: Cell) {
+  require has_drifted(before, cracked, after) and is_held(before, cracked, cell)
+  claim is_held(after, cracked, cell)
+  prove every path: Path {
+    if is_bridge(before, cracked, path, cell) { is_held(after, cracked, cell) }
+  } by {
+    prove every i in 0..path.cells.size { is_held(before, cracked, path.cells[i]) } by {
+      prove is_bridge(before, cracked, Path { cells: path.cells[..i + 1] }, path.cells[i])
+    }
+
+    prove is_bridge(after, cracked, path, cell)
+  }
+}
