@@ -1,0 +1,95 @@
+// Where a word's crack runs, and how much breath it takes.
+import ./ice { Sheet }
+import ./lattice { Node, Seam, line, seam_along }
+
+// A weak spot in the ice. Its letter is a capital.
+pub data Spot { letter: u8, node: Node }
+
+// Whether these stops spell the word. Each has to be a weak spot that still has some ice round it.
+pub spec fn spells(sheet: Sheet, spots: [Spot], word: [u8], stops: [Node]) -> Bool {
+  stops.size == word.size and every i in 0..word.size {
+    sheet.has_ice_at(stops[i]) and spots.has(Spot { letter: word[i], node: stops[i] })
+  }
+}
+
+// The way to spell a word that takes least breath, or none if the ice lacks one of its letters.
+//
+// This tries every way. Going a letter at a time wouldn't do, since a word can double back along
+// its own crack, and what a stretch costs then depends on all that came before it.
+pub fn cheapest_stops(sheet: Sheet, spots: [Spot], word: [u8]) -> List<Node>? {
+  claim if result is some(stops) { spells(sheet, spots, word, stops) }
+  claim every other: List<Node> {
+    if spells(sheet, spots, word, other) {
+      result is some(stops) and cost(sheet, stops) <= cost(sheet, other)
+    }
+  }
+
+  spellings(sheet, spots, word).min_by(stops => cost(sheet, stops))
+}
+
+fn spellings(sheet: Sheet, spots: [Spot], word: [u8]) -> List<List<Node>> {
+  claim every stops in result { spells(sheet, spots, word, stops) }
+  claim every stops: List<Node> {
+    if spells(sheet, spots, word, stops) { result.has(stops) }
+  }
+
+  letter = word.last() else return [[]]
+  last = word.size - 1
+  starts = spellings(sheet, spots, word[..last])
+  ends = spots.filter(spot => spot.letter == letter and sheet.has_ice_at(spot.node))
+  all = starts.flat_map(start => ends.map(end => start + [end.node]))
+  prove every stops: List<Node> {
+    if spells(sheet, spots, word, stops) { all.has(stops) }
+  } by {
+    prove spells(sheet, spots, word[..last], stops[..last])
+    prove starts.has(stops[..last])
+    prove ends.has(Spot { letter, node: stops[last] })
+    prove stops == stops[..last] + [stops[last]]
+    prove ends.map(end => stops[..last] + [end.node]).has(stops)
+  }
+
+  all
+}
+
+// A crack takes one breath for each seam that it breaks.
+pub fn cost(sheet: Sheet, stops: [Node]) -> Size { fresh_seams(sheet, stops).size }
+
+// The seams that a crack through these stops would break, with none of them listed twice.
+pub fn fresh_seams(sheet: Sheet, stops: [Node]) -> List<Seam> {
+  claim every seam: Seam {
+    result.has(seam) == (sheet.is_whole(seam) and seams_on(trail(stops)).has(seam))
+  }
+
+  claim every later in 0..result.size {
+    every earlier in 0..later { result[earlier] != result[later] }
+  }
+
+  var fresh = List<Seam>()
+  for seam in seams_on(trail(stops)) {
+    if sheet.is_whole(seam) and not fresh.has(seam) { fresh.push(seam) }
+  }
+
+  fresh
+}
+
+// Every node that a crack passes, in order, as it runs straight from each stop to the next.
+pub fn trail(stops: [Node]) -> List<Node> {
+  claim every i in 1..result.size { lattice.distance(result[i - 1], result[i]) == 1 }
+  claim every stop in stops { result.has(stop) }
+
+  first = stops.first() else return []
+  var nodes: List<Node> = [first]
+  for i in 1..stops.size {
+    invariant nodes.size > 0 and nodes[nodes.size - 1] == stops[i - 1]
+    invariant every k in 1..nodes.size { lattice.distance(nodes[k - 1], nodes[k]) == 1 }
+    invariant every stop in stops[..i] { nodes.has(stop) }
+
+    nodes.extend(line(stops[i - 1], stops[i])[1..])
+  }
+
+  nodes
+}
+
+pub fn seams_on(nodes: [Node]) -> List<Seam> {
+  List.filled_by(max(nodes.size - 1, 0), i => seam_along(nodes[i], nodes[i + 1]))
+}
