@@ -24,3 +24,29 @@ pub fn seams_through(stops: [Node]) -> List<Seam> {
 }
 
 pub fn water_in(sheet: Sheet) -> Int { sheet.ground.count(ground => ground == :water) }
+
+// A drawing of a channel that has open water at each end, and these marks on its ice. Its route
+// runs along row 10, from x = 4 to x = 68.
+pub fn drawing_with(marks: [(u8, Int, Int)]) -> Text {
+  var drawing = ""
+  for y in 0..=rows {
+    for x in 0..columns {
+      mark = marks.first_where(mark => (mark.1, mark.2) == (x, y))
+      drawing.push_char(Char(mark?.0 else plain_mark(x, y)))
+    }
+
+    drawing.push('\n')
+  }
+
+  drawing
+}
+
+fn plain_mark(x: Int, y: Int) -> u8 {
+  if (x + y) % 2 == 1 { return ' ' }
+  match (x, y) {
+    (_, 0 | 22) => '#'
+    (4 | 68, 10) => '@'
+    (7..=39, _) => '.'
+    else => '~'
+  }
+}

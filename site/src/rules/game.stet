@@ -1,0 +1,112 @@
+// One crossing of a chart, word by word.
+import ./chart { Chart }
+import ./ice { Sheet }
+import ./lattice { Node, seam_count }
+import ./migration { is_safe }
+import ./spelling
+import ./words
+
+pub type Breath = Int where 1 <= it <= 999
+
+// What the whales can manage. `lungs` is the mother's full breath, and `reach` is how many steps
+// the calf can swim under ice.
+pub data Strength { lungs: Breath, reach: Size }
+
+pub type Refusal = arrived | missing_letter | too_short | not_a_word | nothing_new | out_of_breath
+
+// What some letters would do: where they'd crack, at what cost, and how that would leave the ice
+// and the whales.
+pub data Plan { stops: List<Node>, cost: Size, sheet: Sheet, place: Size }
+
+pub type Game {
+  pub readonly chart: Chart,
+  pub readonly strength: Strength,
+  pub readonly sheet: Sheet,
+  // Where the whales are, as a position in the chart's route.
+  pub readonly place: Size,
+  pub readonly breath: Int,
+  pub readonly spent: Int,
+}
+  // The calf is always in open water, and has never been further from air than she can swim.
+  claim is_safe(@sheet, @chart.route, @strength.reach, 0, @place)
+  // The mother never spends breath that she doesn't have.
+  claim 0 <= @breath <= @strength.lungs
+
+pub fn Game.new(chart: Chart, strength: Strength) -> Game {
+  place = migration.furthest(chart.sheet, chart.route, strength.reach, 0)
+  Game { chart, strength, sheet: chart.sheet, place, breath: strength.lungs, spent: 0 }
+}
+
+pub fn Game.has_arrived(self) -> Bool { @place == @chart.route.size - 1 }
+
+// Works out what these letters would do, whether or not they make a word. It gives none if one of
+// them isn't on the ice.
+pub fn Game.plan(self, word: Str) -> Plan? {
+  claim (result is none) == (spelling.cheapest_stops(@sheet, @chart.spots, word) is none)
+  claim if result is some(plan) {
+    spelling.cheapest_stops(@sheet, @chart.spots, word) == plan.stops
+      and plan.cost == spelling.cost(@sheet, plan.stops)
+      and ice.has_drifted(@sheet.ground, plan.sheet.cracked, plan.sheet.ground)
+      and every seam in 0..seam_count {
+        plan.sheet.cracked[seam]
+          == (@sheet.cracked[seam] or spelling.fresh_seams(@sheet, plan.stops).has(seam))
+      }
+  }
+
+  claim if result is some(plan) {
+    plan.place >= @place
+      and is_safe(plan.sheet, @chart.route, @strength.reach, 0, plan.place)
+      and every further in plan.place + 1..@chart.route.size {
+        not is_safe(plan.sheet, @chart.route, @strength.reach, 0, further)
+      }
+  }
+
+  stops = try spelling.cheapest_stops(@sheet, @chart.spots, word)
+  seams = spelling.fresh_seams(@sheet, stops)
+  var sheet = @sheet
+  sheet.crack(seams)
+  place = migration.furthest(sheet, @chart.route, @strength.reach, 0)
+  Plan { stops, cost: seams.size, sheet, place }
+}
+
+// Why this word can't be played, given its plan, or none if it can.
+pub fn Game.refusal(self, word: Str, plan: Plan?) -> Refusal? {
+  if @has_arrived() { return :arrived }
+  cost = plan?.cost else return :missing_letter
+  if word.size < words.shortest { return :too_short }
+  if not words.is_word(word) { return :not_a_word }
+  if cost == 0 { return :nothing_new }
+  if cost > @breath { return :out_of_breath }
+  none
+}
+
+// Cracks a word. If that lets the whales move on, they surface, and the mother fills her lungs.
+pub fn Game.play(edit self, word: Str) {
+  spec before = old self
+  claim succeeds
+    == (not before.has_arrived()
+      and word.size >= 3
+      and words.is_word(word)
+      and before.plan(word) is some(plan)
+      and 0 < plan.cost <= before.breath)
+  claim if fails { identical(self, before) }
+
+  // A word does just what its preview showed.
+  claim if succeeds {
+    before.plan(word) is some(plan)
+      and @sheet == plan.sheet
+      and @place == plan.place
+      and @spent == before.spent + plan.cost
+      and @breath == if @place > before.place { @strength.lungs } else { before.breath - plan.cost }
+  }
+
+  claim @chart == before.chart and @strength == before.strength
+
+  planned = @plan(word)
+  if @refusal(word, planned) is some(refusal) { fail refusal }
+  plan = planned else panic("a word with no plan is refused")
+  @breath = if plan.place > @place { @strength.lungs } else { @breath - plan.cost }
+  @spent += plan.cost
+  @place = plan.place
+  @sheet = plan.sheet
+}
