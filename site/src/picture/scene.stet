@@ -1,0 +1,40 @@
+// Puts the whole picture together, a frame at a time.
+import browser
+import ../rules/game { Game }
+import ../rules/ice { Sheet }
+import ./brush { Brush }
+import ./camera { Camera }
+import ./marks
+import ./sea
+import ./terrain
+
+// The painted ice and land, and what they were painted from.
+data Layer { picture: OffscreenCanvas, sheet: Sheet, camera: Camera, sharpness: F64 }
+
+// What lasts from one frame to the next.
+pub type Scene { layer: Layer? = none, seconds: F64 = 0.0 }
+
+pub fn Scene.new() -> Scene { Scene {} }
+
+pub fn Scene.advance(edit self, seconds: F64) { @seconds += seconds }
+
+pub fn Scene.draw(edit self, brush: Brush, game: Game) {
+  brush.begin_frame()
+  sea.draw(brush, @seconds)
+  brush.cover(@terrain_of(game.sheet, brush))
+  marks.draw_route(brush, game)
+  marks.draw_spots(brush, game.chart.spots, game.sheet)
+}
+
+fn Scene.terrain_of(edit self, sheet: Sheet, brush: Brush) -> OffscreenCanvas {
+  if @layer is some(layer)
+      and layer.camera == brush.camera
+      and layer.sharpness == brush.sharpness
+      and layer.sheet == sheet {
+    return layer.picture
+  }
+
+  picture = terrain.paint(sheet, brush.camera, brush.sharpness)
+  @layer = Layer { picture, sheet, camera: brush.camera, sharpness: brush.sharpness }
+  picture
+}
