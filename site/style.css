@@ -23,3 +23,17 @@ h1 { margin: 0; font-size: 1.35rem; font-weight: 500; white-space: nowrap }
 
 main { position: relative }
 canvas { position: absolute; inset: 0; width: 100%; height: 100%; touch-action: manipulation }
+
+.game > footer {
+  display: grid;
+  grid-template:
+    "status status status" auto
+    "breath word tools" auto / minmax(0, 1fr) minmax(0, 25rem) minmax(0, 1fr);
+  align-items: center;
+  gap: 0.55rem 2rem;
+  padding: 0.65rem 1.25rem 0.9rem;
+}
+
+#status { grid-area: status; margin: 0; font-size: 1.05rem; text-align: center }
+.tone-good { color: #7ff0c0 }
+.tone-bad { color: #ffa48f }

@@ -1,8 +1,15 @@
 import ./board { Board }
+import ./voyage
+import ./word_bar { BreathMeter, WordForm }
 
 view Page() {
   <div class="game dark">
     <header><h1>"Cracking Words in the Ice"</h1></header>
     <main><Board/></main>
+    <footer>
+      <p id="status" role="status" class="tone-{voyage.status.tone.name}">{voyage.status.text}</p>
+      <BreathMeter/>
+      <WordForm/>
+    </footer>
   </div>
 }

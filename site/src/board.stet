@@ -2,8 +2,11 @@
 import browser
 import ./picture/brush { Brush }
 import ./picture/camera { Camera }
+import ./picture/preview { Preview }
 import ./picture/scene { Scene }
 import ./voyage
+
+live preview = voyage.plan.map(plan => Preview(voyage.game, voyage.word, plan, voyage.can_crack))
 
 pub view Board() {
   <canvas role="img" aria-label="The sea ice" on.mount={await animate(element)}></canvas>
@@ -18,7 +21,7 @@ fn animate(canvas: HTMLCanvasElement) {
     // A hidden tab gets no frames, so a long gap counts as a short one.
     scene.advance(min(now - last_frame, 100.0) / 1000.0)
     last_frame = now
-    scene.draw(fitted_brush(canvas, pen), voyage.game)
+    scene.draw(fitted_brush(canvas, pen), voyage.game, @preview)
   }
 }
 

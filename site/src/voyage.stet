@@ -1,5 +1,38 @@
 // The state of the player's voyage.
+import ./advice { Advice }
 import ./rules/legs { Leg }
+import ./rules/words
 
 pub live leg = Leg.anadyr
-pub live game = @leg.start()
+pub var game = @leg.start()
+
+// What's in the field, and the letters that it comes to.
+pub var typed = ""
+pub live word = words.tidy(@typed)
+pub live plan = @game.plan(@word)
+pub live can_crack = @game.refusal(@word, @plan) is none
+
+var news: Advice? = none
+
+pub live status = if @word.is_empty() {
+  @news else Advice {
+    text: "Crack a ring round a gold dot, and the slab inside drifts away. Try SEAS.",
+  }
+} else {
+  advice.on_typing(@game, @word, @plan)
+}
+
+pub fn set_typed(text: Str) { @typed = text }
+
+pub fn add_letter(letter: Str) { @typed = words.tidy(@word + letter) }
+
+pub fn erase_letter() { @typed = @word.first_bytes(max(@word.size - 1, 0)) }
+
+// Returns false if the word is refused. The status already says why.
+pub fn crack() -> Bool {
+  before = @game
+  @game.play(@word) catch _ { return false }
+  @news = advice.on_cracking(before, @game)
+  @typed = ""
+  true
+}

@@ -9,7 +9,7 @@ import ./shapes { position }
 import ./vector { Vector, noise }
 
 const gold = "#f2a900"
-const ink = "#123047"
+pub const ink = "#123047"
 
 // Dots are white where there's air, gold where the calf could get to, and gray beyond that.
 pub fn draw_route(brush: Brush, game: Game) {

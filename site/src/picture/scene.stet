@@ -5,6 +5,7 @@ import ../rules/ice { Sheet }
 import ./brush { Brush }
 import ./camera { Camera }
 import ./marks
+import ./preview { Preview }
 import ./sea
 import ./terrain
 
@@ -18,12 +19,14 @@ pub fn Scene.new() -> Scene { Scene {} }
 
 pub fn Scene.advance(edit self, seconds: F64) { @seconds += seconds }
 
-pub fn Scene.draw(edit self, brush: Brush, game: Game) {
+pub fn Scene.draw(edit self, brush: Brush, game: Game, preview: Preview?) {
   brush.begin_frame()
   sea.draw(brush, @seconds)
   brush.cover(@terrain_of(game.sheet, brush))
+  if preview is some(shown) { shown.draw_cracks(brush, @seconds) }
   marks.draw_route(brush, game)
   marks.draw_spots(brush, game.chart.spots, game.sheet)
+  if preview is some(shown) { shown.draw_stops(brush, @seconds) }
 }
 
 fn Scene.terrain_of(edit self, sheet: Sheet, brush: Brush) -> OffscreenCanvas {

@@ -2,18 +2,18 @@
  # # # # # # # # # . . . # # # # # # # # # # # # # . . . ~ ~ # # # # # #
 ~ ~ ~ # # # ~ ~ ~ . . . . . . # # # # # # # # # . . . E . ~ ~ ~ ~ ~ # # #
  ~ ~ ~ ~ ~ ~ ~ ~ ~ . . . . . . . # # # # # # . . . . . . . ~ ~ ~ ~ ~ ~ ~
-~ ~ ~ ~ ~ ~ ~ ~ ~ . A . . . T . . . # # . . . A . . . . . ~ ~ ~ ~ ~ ~ ~ ~
+~ ~ ~ ~ ~ ~ ~ ~ ~ . O . . . T . . . # # . . . A . . . . . ~ ~ ~ ~ ~ ~ ~ ~
  ~ ~ ~ ~ ~ ~ ~ ~ . . . . . . . . . . . . . . . . . . . . . ~ ~ ~ ~ ~ ~ ~
 ~ ~ ~ ~ ~ ~ ~ ~ . . . . . . . . . . . . . . . . . . . . . ~ ~ ~ ~ ~ ~ ~ ~
  ~ ~ ~ ~ ~ ~ ~ M . . . . . . . . H . . . . . . . . . . R ~ ~ ~ ~ ~ ~ ~ ~
-~ ~ ~ ~ ~ ~ ~ . . . . . S . . . . . . . W . . . N . . . . ~ ~ ~ ~ ~ ~ ~ ~
+~ ~ ~ ~ ~ ~ ~ . . . . S . . . . . . . . W . . . N . . . . ~ ~ ~ ~ ~ ~ ~ ~
  ~ ~ ~ ~ ~ ~ ~ . . . . . . . . . . . . . . . . . . . . . ~ ~ ~ ~ ~ ~ ~ ~
 ~ ~ ~ ~ ~ ~ ~ . . . . . . . . . . . . . . . . . . . * . ~ ~ ~ ~ ~ ~ ~ ~ ~
- ~ ~ ~ ~ @ ~ . . . . . . . . . E . . . . * . . . . . . ~ ~ ~ ~ ~ @ ~ ~ ~
-~ ~ ~ ~ ~ ~ ~ . . . . . . * . . . . . . . . . . . . . . ~ ~ ~ ~ ~ ~ ~ ~ ~
- ~ ~ ~ ~ ~ ~ . . . . . . . . . . . . . . . . . . . . . ~ ~ ~ ~ ~ ~ ~ ~ ~
+ ~ ~ ~ ~ @ ~ . . . . . * . . . E . . . . * . . . . . . ~ ~ ~ ~ ~ @ ~ ~ ~
+~ ~ ~ ~ ~ ~ ~ . . . . . . . . . . . . . . . . . . . . . ~ ~ ~ ~ ~ ~ ~ ~ ~
+ ~ ~ ~ ~ ~ ~ . . . . . . . . . * . . . . . . . . . . . ~ ~ ~ ~ ~ ~ ~ ~ ~
 ~ ~ ~ ~ ~ ~ ~ C . . . . . . . . . . . . T . . . . . . E ~ ~ ~ ~ ~ ~ ~ ~ ~
- ~ ~ ~ ~ ~ ~ ~ . . . . . A . . . . . . . . . . O . . . . ~ ~ ~ ~ ~ ~ ~ ~
+ ~ ~ ~ ~ ~ ~ ~ . . . . A . . . . . . . . . . . O . . . . ~ ~ ~ ~ ~ ~ ~ ~
 ~ ~ ~ ~ ~ ~ ~ ~ . . . . . . . . . . . . . . . . . . . . ~ ~ ~ ~ ~ ~ ~ ~ ~
  ~ ~ ~ ~ ~ ~ ~ ~ . . . . . . . . . I . . . . . . . . . . ~ ~ ~ ~ ~ ~ ~ ~
 ~ ~ ~ ~ ~ ~ ~ ~ ~ . L . . . . . . . . . . S . . . . . . D ~ ~ ~ ~ ~ ~ ~ ~

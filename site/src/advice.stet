@@ -1,0 +1,72 @@
+// What the page says about the word that's being typed, and about the one that was just cracked.
+import ./rules/game { Game, Plan, Refusal }
+import ./rules/words
+
+pub type Tone = plain | good | bad
+pub data Advice { text: Text, tone: Tone = :plain }
+
+pub fn on_typing(game: Game, word: Str, plan: Plan?) -> Advice {
+  if game.refusal(word, plan) is some(refusal) {
+    return explain(refusal, game, word, plan?.cost else 0)
+  }
+
+  planned = plan else panic("a word with no plan is refused")
+  takes = "{word} takes {planned.cost} breath"
+  if planned.place == game.chart.route.size - 1 {
+    Advice { text: "{takes}, and gets them across.", tone: :good }
+  } else if planned.place > game.place {
+    Advice { text: "{takes}, and moves them {dots(planned.place - game.place)} on.", tone: :good }
+  } else if planned.sheet.ground != game.sheet.ground {
+    Advice { text: "{takes}. Ice comes loose, but no gold dot is cleared." }
+  } else {
+    Advice { text: "{takes}. It cuts nothing loose yet, but its crack will stay." }
+  }
+}
+
+fn explain(refusal: Refusal, game: Game, word: Str, cost: Int) -> Advice {
+  match refusal {
+    :arrived => Advice { text: "They're already across." }
+    :missing_letter => Advice {
+      text: "There's no {missing_letter(game, word)} on the ice.",
+      tone: :bad,
+    }
+    :too_short => Advice { text: "Keep going. A word has at least {words.shortest} letters." }
+    :not_a_word => Advice { text: "{word} isn't in the word list." }
+    :nothing_new => Advice { text: "{word} has no new ice to crack.", tone: :bad }
+    :out_of_breath => Advice {
+      text: "{word} takes {cost} breath, and she has only {game.breath}.",
+      tone: :bad,
+    }
+  }
+}
+
+fn missing_letter(game: Game, word: Str) -> Char {
+  Char(
+    word.bytes.first_where(letter => game.plan([letter].utf8_lossy()) is none)
+      else panic("a letter is missing")
+  )
+}
+
+// With less than this, few words are within the mother's means.
+const low_breath = 12
+
+pub fn on_cracking(before: Game, after: Game) -> Advice {
+  if after.has_arrived() {
+    Advice { text: "They're across, in open water.", tone: :good }
+  } else if after.place > before.place {
+    Advice {
+      text: "They swim {dots(after.place - before.place)} on, and she fills her lungs.",
+      tone: :good,
+    }
+  } else if after.breath < low_breath {
+    Advice { text: "She has only {after.breath} breath left. Undo gives it back.", tone: :bad }
+  } else if after.sheet.ground != before.sheet.ground {
+    Advice { text: "The ice drifts off, but the calf needs a gold dot in open water." }
+  } else {
+    Advice {
+      text: "The shore still holds that ice. Close the crack into a ring, or run it out to water.",
+    }
+  }
+}
+
+fn dots(count: Int) -> Text { count.with_noun("dot", "dots") }
