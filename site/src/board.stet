@@ -14,12 +14,12 @@ pub view Board() {
 
 fn animate(canvas: HTMLCanvasElement) {
   pen = canvas.get_context("2d") else return
-  var scene = Scene(), last_frame = await Window.next_frame()
+  var scene = Scene(voyage.game), last_frame = await Window.next_frame()
   loop {
     now = await Window.next_frame()
 
     // A hidden tab gets no frames, so a long gap counts as a short one.
-    scene.advance(min(now - last_frame, 100.0) / 1000.0)
+    scene.advance(voyage.game, min(now - last_frame, 100.0) / 1000.0)
     last_frame = now
     scene.draw(fitted_brush(canvas, pen), voyage.game, @preview)
   }
