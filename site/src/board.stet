@@ -3,7 +3,8 @@ import browser
 import ./picture/brush { Brush }
 import ./picture/camera { Camera }
 import ./picture/preview { Preview }
-import ./picture/scene { Scene }
+import ./picture/scene { Scene, Shot }
+import ./show
 import ./voyage
 
 live preview = voyage.plan.map(plan => Preview(voyage.game, voyage.word, plan, voyage.can_crack))
@@ -14,14 +15,20 @@ pub view Board() {
 
 fn animate(canvas: HTMLCanvasElement) {
   pen = canvas.get_context("2d") else return
-  var scene = Scene(voyage.game), last_frame = await Window.next_frame()
+  var scene = Scene(), last_frame = await Window.next_frame()
   loop {
     now = await Window.next_frame()
 
-    // A hidden tab gets no frames, so a long gap counts as a short one.
-    scene.advance(voyage.game, min(now - last_frame, 100.0) / 1000.0)
+    shot = Shot { game: voyage.game, preview: @preview, breakup: show.breakup, age: show.age() }
+    if show.prefers_stillness() {
+      scene.hold_still(shot)
+    } else {
+      // A hidden tab gets no frames, so a long gap counts as a short one.
+      scene.advance(shot, min(now - last_frame, 250.0) / 1000.0)
+    }
+
+    scene.draw(fitted_brush(canvas, pen), shot)
     last_frame = now
-    scene.draw(fitted_brush(canvas, pen), voyage.game, @preview)
   }
 }
 

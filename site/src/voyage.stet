@@ -2,6 +2,7 @@
 import ./advice { Advice }
 import ./rules/legs { Leg }
 import ./rules/words
+import ./show
 
 pub live leg = Leg.anadyr
 pub var game = @leg.start()
@@ -31,7 +32,9 @@ pub fn erase_letter() { @typed = @word.first_bytes(max(@word.size - 1, 0)) }
 // Returns false if the word is refused. The status already says why.
 pub fn crack() -> Bool {
   before = @game
+  stops = @plan?.stops else return false
   @game.play(@word) catch _ { return false }
+  show.begin(before, @game, stops)
   @news = advice.on_cracking(before, @game)
   @typed = ""
   true

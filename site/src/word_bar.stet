@@ -51,8 +51,8 @@ pub view BreathMeter() {
       if @cost > 0 { <span class="cost">"−{@cost}"</span> }
     </p>
     <div class="bar" aria-hidden="true">
-      <div class="kept" style.width="{max(@breath - @cost, 0) * 100 / @lungs}%"></div>
-      <div class="needed" style.width="{min(@cost, @breath) * 100 / @lungs}%"></div>
+      <div class="kept" style.width="{F64(max(@breath - @cost, 0) * 100) / F64(@lungs)}%"></div>
+      <div class="needed" style.width="{F64(min(@cost, @breath) * 100) / F64(@lungs)}%"></div>
     </div>
   </div>
 }

@@ -1,7 +1,6 @@
 // What the player reads off the ice: the route, the calf's reach and the lettered weak spots.
 import browser
 import ../rules/game { Game }
-import ../rules/ice { Sheet }
 import ../rules/spelling { Spot }
 import ./brush { Brush }
 import ./paths
@@ -12,15 +11,16 @@ const gold = "#f2a900"
 pub const ink = "#123047"
 
 // Dots are white where there's air, gold where the calf could get to, and gray beyond that.
-pub fn draw_route(brush: Brush, game: Game) {
+// `place` is where she's drawn, which is behind the game's while she swims.
+pub fn draw_route(brush: Brush, game: Game, place: Size) {
   points = shapes.route_points(game.chart.route)
   brush.stroke(paths.lines([shapes.smoothed(points)]), "rgb(90 150 190 / 0.13)", 1.0)
 
   radius = brush.at_least(0.2, 4.0)
-  for i in game.place + 1..points.size {
+  for i in place + 1..points.size {
     if game.sheet.is_clear_at(game.chart.route[i]) {
       brush.disc(points[i], radius * 0.65, "#ffffff")
-    } else if i - game.place <= game.strength.reach {
+    } else if i - place <= game.strength.reach {
       brush.disc(points[i], radius * 1.9, "rgb(255 200 60 / 0.25)")
       brush.disc(points[i], radius, gold)
     } else {
@@ -31,17 +31,19 @@ pub fn draw_route(brush: Brush, game: Game) {
 
 pub fn spot_radius(brush: Brush) -> F64 { brush.at_least(0.56, 12.0) }
 
-pub fn draw_spots(brush: Brush, spots: [Spot], sheet: Sheet) {
-  radius = spot_radius(brush)
-  for i, spot in spots {
-    if not sheet.has_ice_at(spot.node) { continue }
-    center = position(spot.node)
-    brush.disc(center, radius * 1.35, "rgb(110 190 220 / 0.25)")
-    brush.stroke(paths.lines(hairlines(center, radius, i)), "rgb(70 150 190 / 0.55)", 0.035)
-    brush.disc(center, radius, "#5aa9c9")
-    brush.disc(center, radius * 0.9, "#cdeaf4")
-    brush.write("{Char(spot.letter)}", center, radius * 1.2, ink)
+pub fn draw_spots(brush: Brush, game: Game) {
+  for spot in game.chart.spots {
+    if game.sheet.has_ice_at(spot.node) { draw_spot(brush, spot, position(spot.node)) }
   }
+}
+
+pub fn draw_spot(brush: Brush, spot: Spot, center: Vector) {
+  radius = spot_radius(brush)
+  brush.disc(center, radius * 1.35, "rgb(110 190 220 / 0.25)")
+  brush.stroke(paths.lines(hairlines(center, radius, spot.node.x)), "rgb(70 150 190 / 0.55)", 0.035)
+  brush.disc(center, radius, "#5aa9c9")
+  brush.disc(center, radius * 0.9, "#cdeaf4")
+  brush.write("{Char(spot.letter)}", center, radius * 1.2, ink)
 }
 
 // The fine cracks round a weak spot.

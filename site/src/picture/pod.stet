@@ -24,8 +24,8 @@ fn Course.berth(self, behind: F64, out: F64) -> Vector {
   along(@route, @place) - forward * behind + forward.turned_right() * out
 }
 
-fn Course.mothers_berth(self) -> Vector { @errand else @berth(behind: 0.35, out: 0.5) }
-fn Course.calfs_berth(self) -> Vector { @berth(behind: 0.1, out: -0.55) }
+fn Course.mothers_berth(self) -> Vector { @errand else @berth(behind: 0.6, out: 0.5) }
+fn Course.calfs_berth(self) -> Vector { @berth(behind: 0.25, out: -0.55) }
 
 pub fn Pod.new(course: Course) -> Pod {
   Pod {

@@ -51,6 +51,10 @@ fn edges(cell: Cell) -> [(Corner, Corner); 3] {
   }
 }
 
+pub fn cell_middle(cell: Cell) -> Vector {
+  vector.middle(edges(cell).map(edge => corner_position(edge.0)))
+}
+
 pub fn seam_points(seam: Seam) -> List<Vector> {
   (from, to) = edges(seam / 2)[1 + seam % 2]
   [corner_position(from), kink(from, to), corner_position(to)]

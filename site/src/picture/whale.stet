@@ -82,18 +82,16 @@ pub fn Whale.draw(self, brush: Brush) {
   }
 }
 
-// What shows of her through the ice. Over open water it's lost against her own skin.
+// What shows of her through the ice.
 pub fn Whale.draw_shadow(self, brush: Brush) {
-  brush.pen.global_alpha = 0.2
-  for part in @silhouette() { brush.fill(part, @kind.skin) }
-  brush.pen.global_alpha = 1
+  for part in @silhouette() { brush.fill(part, "rgb(10 70 115 / 0.2)") }
 }
 
 // A bowhead has two blowholes, so her blow is a V.
 pub fn Whale.draw_blow(self, brush: Brush, seconds_at_surface: F64) {
   breaths = seconds_at_surface / @kind.seconds_a_breath
   part = (breaths - breaths.floor()) * @kind.seconds_a_breath / 1.9
-  if part > 1.0 { return }
+  if not 0.0 < part < 1.0 { return }
 
   size = @kind.length * part.sqrt()
   ripple = paths.circle(@position, @kind.length * (0.15 + 0.35 * part))
