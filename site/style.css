@@ -37,3 +37,5 @@ canvas { position: absolute; inset: 0; width: 100%; height: 100%; touch-action: 
 #status { grid-area: status; margin: 0; font-size: 1.05rem; text-align: center }
 .tone-good { color: #7ff0c0 }
 .tone-bad { color: #ffa48f }
+
+.log { position: absolute; inset: auto 1.25rem 0.6rem; pointer-events: none }

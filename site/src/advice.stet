@@ -1,9 +1,35 @@
 // What the page says about the word that's being typed, and about the one that was just cracked.
 import ./rules/game { Game, Plan, Refusal }
+import ./rules/legs { Leg }
 import ./rules/words
 
 pub type Tone = plain | good | bad
 pub data Advice { text: Text, tone: Tone = :plain }
+
+pub fn on_waiting(leg: Leg, game: Game) -> Advice {
+  if game.has_arrived() { return across() }
+  Advice {
+    text: if game.spent == 0 {
+      opening(leg)
+    } else {
+      "The calf can swim as far as the gold dots. Open a pool on one of them."
+    },
+  }
+}
+
+table opening(leg: Leg) -> Str {
+  :anadyr       => "Crack a ring round a gold dot, and the slab inside drifts away. Try SEAS."
+  :st_lawrence  => "Open water is as good as a crack. Try a word that starts and ends at the edge."
+  :bering       => "The Diomede Islands are shore too, and they hold any ice that touches them."
+  :point_hope   => "Old cracks cost nothing, so two short words can share one ring."
+  :icy_cape     => "The calf is tiring, and the shoals pin the ice in place. Cut between them."
+  :point_barrow => "A letter that drifts off with its slab is gone, so keep the ones you'll need."
+  :bathurst     => "This is the last and longest crossing. The summer feeding grounds are just beyond."
+}
+
+fn across() -> Advice {
+  Advice { text: "They're across, in open water.", tone: :good }
+}
 
 pub fn on_typing(game: Game, word: Str, plan: Plan?) -> Advice {
   if game.refusal(word, plan) is some(refusal) {
@@ -25,7 +51,7 @@ pub fn on_typing(game: Game, word: Str, plan: Plan?) -> Advice {
 
 fn explain(refusal: Refusal, game: Game, word: Str, cost: Int) -> Advice {
   match refusal {
-    :arrived => Advice { text: "They're already across." }
+    :arrived => across()
     :missing_letter => Advice {
       text: "There's no {missing_letter(game, word)} on the ice.",
       tone: :bad,
@@ -52,7 +78,7 @@ const low_breath = 12
 
 pub fn on_cracking(before: Game, after: Game) -> Advice {
   if after.has_arrived() {
-    Advice { text: "They're across, in open water.", tone: :good }
+    across()
   } else if after.place > before.place {
     Advice {
       text: "They swim {dots(after.place - before.place)} on, and she fills her lungs.",

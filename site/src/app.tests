@@ -1,39 +1,39 @@
 import test_tabs
-import ./helpers { breath, crack, open_game, status }
+import ./helpers { breath, open_game, spell, status_line }
 
 with test_tabs
 
 // On the first chart, S to E is 6 steps, E to A is 6, and A back to S is 7.
 test "the word that the page suggests is previewed, and then does what the preview said" {
   tab = open_game()
-  expect status(tab).ends_with("Try SEAS.") and breath(tab) == "Breath 60 of 60"
+  expect status_line(tab).ends_with("Try SEAS.") and breath(tab) == "Breath 60 of 60"
   tab.type("Word", "seas")
-  expect status(tab) == "SEAS takes 19 breath, and moves them 8 dots on."
+  expect status_line(tab) == "SEAS takes 19 breath, and moves them 8 dots on."
   expect breath(tab) == "Breath 60 of 60 −19"
   tab.click("Crack")
-  expect status(tab) == "They swim 8 dots on, and she fills her lungs."
+  expect status_line(tab) == "They swim 8 dots on, and she fills her lungs."
   expect breath(tab) == "Breath 60 of 60" and tab.value("Word") == ""
 }
 
 test "an old crack costs nothing, and a later word can close it" {
   tab = open_game()
-  crack(tab, "sea")
-  expect breath(tab) == "Breath 48 of 60" and status(tab).starts_with("The shore still holds")
+  spell(tab, "sea")
+  expect breath(tab) == "Breath 48 of 60" and status_line(tab).starts_with("The shore still holds")
   tab.type("Word", "seas")
-  expect status(tab) == "SEAS takes 7 breath, and moves them 8 dots on."
+  expect status_line(tab) == "SEAS takes 7 breath, and moves them 8 dots on."
 }
 
 test "a refused word stays in the field, costs nothing, and is told why" {
   tab = open_game()
-  crack(tab, "sea")
+  spell(tab, "sea")
   for (word, reason) in [
     ("se", "Keep going. A word has at least 3 letters."),
     ("sae", "SAE isn't in the word list."),
     ("seaquake", "There's no Q on the ice."),
     ("sea", "SEA has no new ice to crack."),
   ] {
-    crack(tab, word)
-    expect status(tab) == reason and tab.value("Word") != ""
+    spell(tab, word)
+    expect status_line(tab) == reason and tab.value("Word") != ""
     expect breath(tab).starts_with("Breath 48 of 60")
   }
 }
@@ -42,9 +42,9 @@ test "a word that takes more breath than she has is refused" {
   tab = open_game()
 
   // D to I is 11 steps, and I to M is 15. C to R alone is 24.
-  crack(tab, "dim")
-  crack(tab, "crop")
-  expect status(tab) == "CROP takes 41 breath, and she has only 34."
+  spell(tab, "dim")
+  spell(tab, "crop")
+  expect status_line(tab) == "CROP takes 41 breath, and she has only 34."
   expect breath(tab) == "Breath 34 of 60 −41"
 }
 

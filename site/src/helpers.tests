@@ -8,11 +8,11 @@ pub fn open_game() -> BrowserTab {
   tab
 }
 
-pub fn crack(tab: BrowserTab, word: Str) {
+pub fn spell(tab: BrowserTab, word: Str) {
   tab.type("Word", word)
   tab.press("enter")
 }
 
-pub fn status(tab: BrowserTab) -> Text { tab.texts(css("#status")).join("") }
+pub fn status_line(tab: BrowserTab) -> Text { tab.texts(css("#status")).join("") }
 
 pub fn breath(tab: BrowserTab) -> Text { tab.texts(css(".breath span")).join(" ") }

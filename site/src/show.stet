@@ -21,6 +21,11 @@ pub action begin(before: Game, after: Game, stops: List<Node>) {
   @breakup = none
 }
 
+pub fn cancel() {
+  begin.stop()
+  @breakup = none
+}
+
 fn sleep_until(seconds: F64) {
   await sleep(Duration.from_ms(((seconds - age()) * 1000.0).to_int_clamped(0, 60_000)))
 }

@@ -1,11 +1,19 @@
 // The state of the player's voyage.
+import storage
 import ./advice { Advice }
 import ./rules/legs { Leg }
+import ./rules/logbook { Logbook }
 import ./rules/words
 import ./show
 
-pub live leg = Leg.anadyr
-pub var game = @leg.start()
+live saved = storage.slot("logbook", Logbook {}, on.outside_change: forget_last_word())
+
+pub live book = @saved.value
+pub live leg = @book.leg
+live played = @book.entry(@leg).words
+live crossing = logbook.replay(@leg, @played)
+pub live game = @crossing.game
+pub live moves = @crossing.moves
 
 // What's in the field, and the letters that it comes to.
 pub var typed = ""
@@ -13,12 +21,11 @@ pub live word = words.tidy(@typed)
 pub live plan = @game.plan(@word)
 pub live can_crack = @game.refusal(@word, @plan) is none
 
+// What to say while the field is empty, in place of the usual advice.
 var news: Advice? = none
 
 pub live status = if @word.is_empty() {
-  @news else Advice {
-    text: "Crack a ring round a gold dot, and the slab inside drifts away. Try SEAS.",
-  }
+  @news else advice.on_waiting(@leg, @game)
 } else {
   advice.on_typing(@game, @word, @plan)
 }
@@ -31,11 +38,41 @@ pub fn erase_letter() { @typed = @word.first_bytes(max(@word.size - 1, 0)) }
 
 // Returns false if the word is refused. The status already says why.
 pub fn crack() -> Bool {
+  if not @can_crack { return false }
   before = @game
-  stops = @plan?.stops else return false
-  @game.play(@word) catch _ { return false }
-  show.begin(before, @game, stops)
-  @news = advice.on_cracking(before, @game)
+  stops = @plan?.stops else panic("a word that can be cracked has a plan")
+  record(@moves.map(move => move.word) + [@word])
   @typed = ""
+  @news = advice.on_cracking(before, @game)
+  show.begin(before, @game, stops)
   true
+}
+
+pub fn undo() {
+  last = @moves.last() else return
+  record(@moves[..@moves.size - 1].map(move => move.word))
+  @news = Advice { text: "{last.word} is taken back." }
+}
+
+pub fn start_over() {
+  record([])
+  @typed = ""
+}
+
+pub fn go_to(next: Leg) {
+  if next == @leg { return }
+  @saved.change(it => it.leg = next)
+  @typed = ""
+  forget_last_word()
+}
+
+fn record(all_words: [Text]) {
+  current = @leg
+  @saved.change(it => it.record(current, all_words))
+  forget_last_word()
+}
+
+fn forget_last_word() {
+  @news = none
+  show.cancel()
 }

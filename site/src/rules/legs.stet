@@ -1,4 +1,5 @@
 // The seven legs of the spring migration, from the Bering Sea to the Canadian Arctic.
+import json { Json }
 import ./chart
 import ./game { Breath, Game, Strength }
 
@@ -12,6 +13,8 @@ pub table Leg  | title: Str            | lungs: Breath | reach: Size | par: Brea
   point_barrow | "Point Barrow"        | 50            | 6           | 115
   bathurst     | "Cape Bathurst"       | 45            | 6           | 145
 }
+
+pub Leg is Json
 
 const anadyr: Str = embed "charts/anadyr.txt"
 const st_lawrence: Str = embed "charts/st_lawrence.txt"

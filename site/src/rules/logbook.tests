@@ -1,0 +1,18 @@
+test "a replay lists what each word cost, and stops at one that's refused" {
+  crossing = replay(:anadyr, ["SEA", "SEAS", "EEEEEEEEEEEEEEEEEEEEEEEEEEEEEE", "REASON"])
+  expect crossing.moves == [Move { word: "SEA", cost: 12 }, Move { word: "SEAS", cost: 7 }]
+  expect crossing.game.spent == 19
+}
+
+test "the best score is the least of the finished crossings" {
+  var book = Logbook {}
+  book.record(:anadyr, ["SEAS"])
+  expect book.entry(:anadyr).best is none and book.stars(:anadyr) == 0
+  book.record(:anadyr, ["SEAS", "REASON"])
+  expect book.entry(:anadyr).best == 49
+  book.record(:anadyr, ["CLAM", "TALENT"])
+  book.record(:anadyr, ["SEAS", "REASON"])
+  book.record(:anadyr, [])
+  expect book.entry(:anadyr) == Entry { best: 47 }
+  expect book.stars(:anadyr) == 3 and book.stars(:bering) == 0
+}

@@ -1,0 +1,29 @@
+// The buttons beside the field, and the list of words that have been cracked.
+import icons { Icon }
+import widgets/dialog
+import ./rules/logbook { Move }
+import ./voyage
+
+pub view Tools() {
+  <div class="tools">
+    <button class="ghost" disabled={voyage.moves.is_empty()} on.click={voyage.undo()}>
+      <Icon name={icons.undo_2}/>"Undo"
+    </button>
+    <button class="ghost" disabled={voyage.moves.is_empty()} on.click={await ask_to_start_over()}>
+      <Icon name={icons.snowflake}/>"Start over"
+    </button>
+  </div>
+}
+
+fn ask_to_start_over() {
+  detail = "Its ice freezes back, and your best score is kept."
+  if await dialog.confirm("Start this leg over?", detail: detail, accept: "Refreeze") {
+    voyage.start_over()
+  }
+}
+
+pub view Moves(moves: [Move]) {
+  <ol class="moves" aria-label="Words cracked">
+    for i, move in moves key i { <li>"{move.word} " <small>"{move.cost}"</small></li> }
+  </ol>
+}

@@ -1,0 +1,67 @@
+import test_tabs { BrowserTab, css, wait }
+import ./helpers { breath, open_game, spell, status_line }
+
+with test_tabs
+
+fn log(tab: BrowserTab) -> List<Text> { tab.texts(css(".log li")) }
+
+test "Undo takes back one word at a time, with the breath that it took" {
+  tab = open_game()
+  expect tab.is_disabled("Undo")
+  spell(tab, "sea")
+  spell(tab, "seas")
+  expect log(tab) == ["SEA 12", "SEAS 7"] and breath(tab) == "Breath 60 of 60"
+  tab.click("Undo")
+  expect log(tab) == ["SEA 12"] and breath(tab) == "Breath 48 of 60"
+  expect status_line(tab) == "SEAS is taken back."
+  tab.click("Undo")
+  expect log(tab) == [] and breath(tab) == "Breath 60 of 60" and tab.is_disabled("Undo")
+}
+
+test "pressing Enter twice cracks a word once" {
+  tab = open_game()
+  spell(tab, "sea")
+  tab.press("enter")
+  expect log(tab) == ["SEA 12"]
+}
+
+test "starting over asks first" {
+  tab = open_game()
+  spell(tab, "sea")
+  tab.click("Start over")
+  tab.click("Cancel")
+  expect log(tab) == ["SEA 12"]
+  tab.click("Start over")
+  tab.click("Refreeze")
+  expect log(tab) == [] and status_line(tab).ends_with("Try SEAS.")
+}
+
+test "a crossing outlasts a reload, and two tabs take turns at it" {
+  tab = open_game()
+  spell(tab, "sea")
+  tab.reload()
+  expect log(tab) == ["SEA 12"] and breath(tab) == "Breath 48 of 60"
+
+  other = open_game()
+  tab.type("Word", "seas")
+  spell(other, "seas")
+  wait(200ms)
+  tab.press("enter")
+  expect status_line(tab) == "SEAS has no new ice to crack."
+  expect log(tab) == ["SEA 12", "SEAS 7"] and log(other) == log(tab)
+}
+
+test "saved words that can't be played are dropped, and the game goes on" {
+  tab = open_game()
+  tab.store(
+    :local,
+    "logbook",
+    `{"leg":"anadyr","entries":{"anadyr":{"words":["SEA","QQQ","MAT"]}}}`,
+  )
+  tab.reload()
+  spell(tab, "seas")
+  expect log(tab) == ["SEA 12", "SEAS 7"]
+  tab.store(:local, "logbook", "not a logbook")
+  tab.reload()
+  expect log(tab) == [] and status_line(tab).ends_with("Try SEAS.")
+}
