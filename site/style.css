@@ -18,8 +18,18 @@ body { background: var(--night) }
   background: var(--night);
 }
 
-.game > header { display: flex; align-items: center; gap: 1.5rem; padding: 0.6rem 1.25rem }
-h1 { margin: 0; font-size: 1.35rem; font-weight: 500; white-space: nowrap }
+.game > header {
+  display: grid;
+  grid-template: "title legs options" / minmax(0, 1fr) auto minmax(0, 1fr);
+  align-items: center;
+  gap: 0.3rem 1rem;
+  padding: 0.5rem 1.25rem;
+}
+
+hgroup { grid-area: title; white-space: nowrap }
+h1 { margin: 0; font-size: 1.35rem; font-weight: 500; line-height: 1.2 }
+hgroup p { display: flex; gap: 0.7rem; margin: 0; font-size: 0.9rem; color: #9db8ca }
+hgroup b { color: #cdeaf4 }
 
 main { position: relative }
 canvas { position: absolute; inset: 0; width: 100%; height: 100%; touch-action: manipulation }

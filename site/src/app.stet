@@ -1,15 +1,32 @@
+// A game in which a bowhead whale cracks the sea ice by spelling, so that her calf can breathe.
 import widgets/dialog
+import widgets/tooltips
 import ./board { Board }
+import ./journey { Arrival, LegPicker }
+import ./show
 import ./tools { Moves, Tools }
 import ./voyage
 import ./word_bar { BreathMeter, WordForm }
 
 view Page() {
   <div class="game dark">
-    <header><h1>"Cracking Words in the Ice"</h1></header>
+    <header>
+      <hgroup>
+        <h1>"Cracking Words in the Ice"</h1>
+        <p>
+          <b>{voyage.leg.title}</b>
+          <span class="tally">"{voyage.game.spent} breath spent, par {voyage.leg.par}"</span>
+        </p>
+      </hgroup>
+      <LegPicker/>
+    </header>
     <main>
-      <Board/>
-      <div class="log"><Moves moves={voyage.moves}/></div>
+      <Board key={voyage.leg}/>
+      if voyage.game.has_arrived() and show.breakup is none {
+        <Arrival/>
+      } else {
+        <div class="log"><Moves moves={voyage.moves}/></div>
+      }
     </main>
     <footer>
       <p id="status" role="status" class="tone-{voyage.status.tone.name}">{voyage.status.text}</p>
@@ -18,5 +35,6 @@ view Page() {
       <Tools/>
     </footer>
     <dialog.ConfirmDialog/>
+    <tooltips.Tooltips/>
   </div>
 }

@@ -82,9 +82,11 @@ pub fn Whale.draw(self, brush: Brush) {
   }
 }
 
-// What shows of her through the ice.
+// What shows of her through the ice. It only darkens, so it doesn't fade her in open water.
 pub fn Whale.draw_shadow(self, brush: Brush) {
-  for part in @silhouette() { brush.fill(part, "rgb(10 70 115 / 0.2)") }
+  brush.pen.global_composite_operation = :multiply
+  for part in @silhouette() { brush.fill(part, "#c3d6e4") }
+  brush.pen.global_composite_operation = :source_over
 }
 
 // A bowhead has two blowholes, so her blow is a V.

@@ -1,0 +1,81 @@
+nav { grid-area: legs; position: relative; display: flex; justify-content: center; gap: 0.5rem }
+
+nav button {
+  position: relative;
+  display: grid;
+  justify-items: center;
+  gap: 0.15rem;
+  width: 2.5rem;
+  padding: 0.1rem 0;
+  border-radius: 0.5rem;
+}
+
+/* A dotted line joins each bead to the one before it. */
+nav button + button::before {
+  content: "";
+  position: absolute;
+  top: 0.95rem;
+  left: -0.72rem;
+  width: 0.95rem;
+  border-top: 2px dotted #47708d;
+}
+
+.bead {
+  display: grid;
+  place-items: center;
+  width: 1.8rem;
+  height: 1.8rem;
+  border: 1.5px solid #47708d;
+  border-radius: 50%;
+  color: #b9d0df;
+  font-size: 0.9rem;
+  font-weight: 700;
+}
+
+nav button:hover .bead { border-color: #cdeaf4 }
+.crossed .bead { border-color: #14607f; background: #14607f; color: white }
+[aria-current="step"] .bead { border-color: #e9f4f8; background: #e9f4f8; color: var(--night) }
+
+.stars { display: flex; justify-content: center; font-size: 0.62rem; line-height: 0; color: #2a4a63 }
+.stars :global(svg) { width: 1em; height: 1em; fill: currentColor }
+.earned { color: var(--gold) }
+
+.arrival {
+  position: absolute;
+  top: 50%;
+  left: max(1.25rem, 50% - 37rem);
+  translate: 0 -50%;
+  display: grid;
+  justify-items: center;
+  gap: 0.6rem;
+  width: 23rem;
+  max-height: calc(100% - 1rem);
+  overflow-y: auto;
+  padding: 1.5rem;
+  border-radius: 1rem;
+  background: rgb(8 28 43 / 0.95);
+  box-shadow: 0 1rem 3rem rgb(0 10 20 / 0.5);
+  text-align: center;
+}
+
+.arrival .stars { gap: 0.4rem; font-size: 2.1rem }
+.arrival :global(.moves) { justify-content: center }
+h2 { margin: 0; font-size: 1.55rem; font-weight: 500; text-wrap: balance }
+p { margin: 0 }
+.score { font-size: 1.15rem; font-weight: 700 }
+.goal { color: #b9d0df }
+.total { color: var(--gold) }
+.lore { padding-top: 0.7rem; border-top: 1px solid #1d3d55; font: italic 1.02rem / 1.4 var(--font-heading); color: #cdeaf4 }
+.choices { display: flex; flex-wrap: wrap; justify-content: center; gap: 0.4rem; margin-top: 0.4rem }
+
+@media (prefers-reduced-motion: no-preference) {
+  .arrival { animation: surface 0.5s ease-out }
+}
+
+@keyframes surface {
+  from { opacity: 0; scale: 0.94 }
+}
+
+@media (max-width: 700px) {
+  .arrival { inset: auto 0.75rem 0.5rem; translate: none; width: auto; padding: 1rem }
+}

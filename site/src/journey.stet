@@ -1,0 +1,84 @@
+// The legs of the migration: the row that chooses one, and the card at the end of each.
+import icons { Icon }
+import ./rules/legs { Leg }
+import ./tools { Moves }
+import ./voyage
+
+pub view LegPicker() {
+  <nav aria-label="Legs of the migration">
+    for leg in Leg.all {
+      stars = voyage.book.stars(leg)
+      <button
+        class="plain"
+        class.crossed={stars > 0}
+        aria-current={if leg == voyage.leg { "step" } else { "false" }}
+        aria-label="{leg.title}, {stars.with_noun("star", "stars")}"
+        data-tip={leg.title}
+        on.click={voyage.go_to(leg)}
+      >
+        <span class="bead">"{leg.number()}"</span>
+        <Stars count={stars}/>
+      </button>
+    }
+  </nav>
+}
+
+view Stars(count: Int) {
+  <span class="stars" role="img" aria-label="{count} of 3 stars">
+    for star in 1..=3 {
+      <span class.earned={star <= count}><Icon name={icons.star}/></span>
+    }
+  </span>
+}
+
+pub view Arrival() {
+  live leg = voyage.leg
+  live spent = voyage.game.spent
+
+  <section class="arrival" aria-labelledby="arrival-title">
+    <Stars count={@leg.stars(@spent)}/>
+    <h2 id="arrival-title">{headline(@leg)}</h2>
+    <p class="score">"{@spent} breath in {voyage.moves.size.with_noun("word", "words")}"</p>
+    <Moves moves={voyage.moves}/>
+    <p class="goal">
+      {verdict(@leg, @spent)}
+      if voyage.book.entry(@leg).best is some(best) and best < @spent { " Your best is {best}." }
+    </p>
+    <p class="lore">{lore(@leg)}</p>
+    if @leg.next() is none {
+      <p class="total">
+        "You have {Leg.all.sum(other => voyage.book.stars(other))} of the migration's {3 * Leg.all.size} stars."
+      </p>
+    }
+    <div class="choices">
+      if @leg.next() is some(next) {
+        <button class="primary" autofocus on.click={voyage.go_to(next)}>
+          "On to {next.title}"
+        </button>
+      }
+      <button class="ghost" on.click={voyage.start_over()}>"Cross again"</button>
+    </div>
+  </section>
+}
+
+fn headline(leg: Leg) -> Text {
+  if leg.next() is none { "Summer waters at last" } else { "{leg.title} is behind them" }
+}
+
+fn verdict(leg: Leg, spent: Int) -> Text {
+  match leg.stars(spent) {
+    3 => "That's within the par of {leg.par}."
+    2 => "Cross in {leg.par} for a third star."
+    else => "Cross in {leg.fair()} for a second star."
+  }
+}
+
+table lore(leg: Leg) -> Str {
+  :anadyr       => "A bowhead can break ice more than half a meter thick with the crown of her head."
+  :st_lawrence  => "Winter winds blow the ice off this island's coast, and leave open water called a polynya."
+  :bering       => "Bowheads sing under the ice all winter, and make up new songs every year."
+  :point_hope   => "Most calves are born on the spring migration, and are already four meters long."
+  :icy_cape     => "The long cracks that open in spring are called leads, and the whales use them as roads."
+  :point_barrow => "The Iñupiat call her aġviq, and have watched her pass this point for over a thousand years."
+  :bathurst     => "A bowhead can live for two centuries. This calf may swim here two hundred times."
+}

@@ -1,0 +1,72 @@
+import test_tabs { BrowserTab, css, wait }
+import ./helpers { breath, open_game, spell, status_line }
+
+with test_tabs
+
+fn cross(tab: BrowserTab, words: Str) {
+  for word in words.words() { spell(tab, word) }
+  wait(7s)
+}
+
+fn card(tab: BrowserTab) -> List<Text> {
+  tab.texts(css(".arrival :is(h2, .score, li, .goal, .total)"))
+}
+
+test "the card waits for the whales, adds up the crossing, and leads to the next leg" {
+  tab = open_game()
+  spell(tab, "seas")
+  spell(tab, "reason")
+  expect card(tab) == [] and tab.texts(css(".tally")) == ["49 breath spent, par 70"]
+  wait(7s)
+  expect card(tab) == [
+    "Gulf of Anadyr is behind them",
+    "49 breath in 2 words",
+    "SEAS 19",
+    "REASON 30",
+    "That's within the par of 70.",
+  ]
+  expect tab.count(css(".arrival .earned")) == 3 and tab.is_visible("Gulf of Anadyr, 3 stars")
+  tab.press("enter")
+  expect tab.texts(css("hgroup b, .tally")) == ["St. Lawrence Island", "0 breath spent, par 100"]
+  expect card(tab) == []
+}
+
+test "a worse crossing earns fewer stars, and leaves the best score alone" {
+  tab = open_game()
+  cross(tab, "seas reason")
+  tab.click("Cross again")
+  cross(tab, "ease spite swim twist tried")
+  expect card(tab)[1] == "88 breath in 5 words"
+  expect card(tab).last() == "Cross in 70 for a third star. Your best is 49."
+  expect tab.count(css(".arrival .earned")) == 2 and tab.is_visible("Gulf of Anadyr, 3 stars")
+}
+
+test "the last leg ends the migration" {
+  tab = open_game()
+  tab.click("Cape Bathurst, 0 stars")
+  expect breath(tab) == "Breath 45 of 45"
+  cross(tab, "feat fist smoke crack hush")
+  expect card(tab)[..2] == ["Summer waters at last", "130 breath in 5 words"]
+  expect card(tab).last() == "You have 3 of the migration's 21 stars."
+}
+
+test "each leg keeps its own cracks, and leaving one in mid-show leaves nothing behind" {
+  tab = open_game()
+  spell(tab, "sea")
+  tab.type("Word", "mat")
+  tab.click("Bering Strait, 0 stars")
+  expect breath(tab) == "Breath 55 of 55" and status_line(tab).starts_with("The Diomede Islands")
+  tab.reload()
+  expect tab.texts(css("hgroup b")) == ["Bering Strait"]
+  tab.click("Gulf of Anadyr, 0 stars")
+  expect breath(tab) == "Breath 48 of 60"
+}
+
+test "undoing the last word while the whales swim brings no card" {
+  tab = open_game()
+  spell(tab, "seas")
+  spell(tab, "reason")
+  tab.click("Undo")
+  wait(7s)
+  expect card(tab) == [] and tab.texts(css(".log li")) == ["SEAS 19"]
+}
