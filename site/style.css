@@ -49,3 +49,35 @@ canvas { position: absolute; inset: 0; width: 100%; height: 100%; touch-action: 
 .tone-bad { color: #ffa48f }
 
 .log { position: absolute; inset: auto 1.25rem 0.6rem; pointer-events: none }
+
+.over-spot { cursor: pointer }
+
+@media (max-width: 1000px) {
+  .game > header { grid-template-columns: minmax(0, 1fr) auto auto }
+
+  .game > footer {
+    grid-template: "status status" auto "word word" auto "breath tools" auto / minmax(0, 1fr) auto;
+    gap: 0.4rem 0.75rem;
+  }
+}
+
+@media (max-width: 760px) {
+  .game > header { grid-template: "title options" "legs legs" / minmax(0, 1fr) auto; padding: 0.4rem 0.75rem 0.25rem }
+  .game > footer { padding: 0.4rem 0.75rem 0.6rem }
+  h1 { font-size: 1.15rem }
+  hgroup p { gap: 0.5rem; font-size: 0.78rem }
+
+  /* The status keeps room for two lines, so that the ice doesn't jump as it changes. */
+  #status { display: grid; place-items: center; min-height: 2.5em; font-size: 0.92rem; line-height: 1.25 }
+  .log { display: none }
+}
+
+/* A phone on its side has no height to spare. */
+@media (max-height: 480px) and (min-width: 640px) {
+  .game { grid-template-rows: auto minmax(9rem, 1fr) auto }
+  .game > header { grid-template: "title legs options" / minmax(0, 1fr) auto auto; padding-block: 0.1rem }
+  .game > footer { grid-template: "status status status" "breath word tools" / 10rem minmax(0, 1fr) auto; gap: 0.1rem 1rem; padding-block: 0.15rem 0.3rem }
+  h1 { font-size: 1rem }
+  #status { min-height: 0; font-size: 0.85rem }
+  .log { display: none }
+}

@@ -9,7 +9,7 @@ import ./voyage
 import ./word_bar { BreathMeter, WordForm }
 
 view Page() {
-  <div class="game dark">
+  <div class="game dark" on.keydown={word_bar.catch_typing(event)}>
     <header>
       <hgroup>
         <h1>"Cracking Words in the Ice"</h1>

@@ -4,13 +4,43 @@ import ./picture/brush { Brush }
 import ./picture/camera { Camera }
 import ./picture/preview { Preview }
 import ./picture/scene { Scene, Shot }
+import ./picture/shapes
+import ./picture/vector { Vector }
 import ./show
 import ./voyage
+import ./word_bar
 
 live preview = voyage.plan.map(plan => Preview(voyage.game, voyage.word, plan, voyage.can_crack))
 
 pub view Board() {
-  <canvas role="img" aria-label="The sea ice" on.mount={await animate(element)}></canvas>
+  var is_over_spot = false
+
+  <canvas
+    role="img"
+    aria-label="The sea ice"
+    class.over-spot={@is_over_spot}
+    on.mount={await animate(element)}
+    on.pointermove={@is_over_spot = letter_under(event) is not none}
+    on.click={tap(event)}
+  ></canvas>
+}
+
+fn tap(event: PointerEvent) {
+  if letter_under(event) is some(letter) { voyage.add_letter("{Char(letter)}") }
+  word_bar.focus_unless_touching(event)
+}
+
+// A finger is less exact than the spots are small, so the nearest within this many pixels counts.
+const tap_radius = 28.0
+
+fn letter_under(event: PointerEvent) -> u8? {
+  camera = Camera { width: event.width, height: event.height }
+  pointer = Vector { x: event.x, y: event.y }
+  distances = voyage.game.chart.spots
+    .filter(spot => voyage.game.sheet.has_ice_at(spot.node))
+    .map(spot => ((camera.to_screen(shapes.position(spot.node)) - pointer).length(), spot.letter))
+  (distance, letter) = try distances.min_by(pair => pair.0)
+  if distance <= max(tap_radius, camera.scale()) { letter } else { none }
 }
 
 fn animate(canvas: HTMLCanvasElement) {

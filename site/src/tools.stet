@@ -7,10 +7,10 @@ import ./voyage
 pub view Tools() {
   <div class="tools">
     <button class="ghost" disabled={voyage.moves.is_empty()} on.click={voyage.undo()}>
-      <Icon name={icons.undo_2}/>"Undo"
+      <Icon name={icons.undo_2}/><span>"Undo"</span>
     </button>
     <button class="ghost" disabled={voyage.moves.is_empty()} on.click={await ask_to_start_over()}>
-      <Icon name={icons.snowflake}/>"Start over"
+      <Icon name={icons.snowflake}/><span>"Start over"</span>
     </button>
   </div>
 }

@@ -15,7 +15,7 @@ input {
 input::placeholder { font-size: 1rem; font-weight: 400; letter-spacing: 0; text-transform: none }
 
 button { align-self: center }
-.crack { height: 3rem; padding-inline: 1.3rem; font-size: 1.05rem; font-weight: 700 }
+.crack { height: 3rem; padding-inline: 1.3rem; border-color: #1d4561; background: #143650; color: #b9d0df; font-size: 1.05rem; font-weight: 700 }
 .crack.ready { background: var(--coral); border-color: var(--coral); color: #2b0d05 }
 
 @media (prefers-reduced-motion: no-preference) {
@@ -39,3 +39,7 @@ button { align-self: center }
 .kept { background: linear-gradient(90deg, #3fb6d8, #b5f0f7) }
 .needed { background: repeating-linear-gradient(120deg, var(--coral) 0 5px, #a8432d 5px 9px) }
 .short .needed { background: #ff4d5e }
+
+@media (max-height: 480px) {
+  input, .crack { height: 2.4rem }
+}

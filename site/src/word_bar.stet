@@ -3,7 +3,27 @@ import icons { Icon }
 import ./rules/words
 import ./voyage
 
-pub const field_id = "word"
+const field_id = "word"
+
+// Focusing the field on a phone would cover the ice with a keyboard.
+pub fn focus_unless_touching(event: PointerEvent) {
+  if not event.touch { Window.focus(field_id) }
+}
+
+// Letters go to the field wherever the focus is, so that nobody has to click back into it.
+pub fn catch_typing(event: KeyEvent) {
+  if event.in_text_field or event.ctrl or event.meta or event.alt { return }
+  if event.key == "Backspace" {
+    voyage.erase_letter()
+  } else if event.key.size == 1 and not words.tidy(event.key).is_empty() {
+    voyage.add_letter(event.key)
+  } else {
+    return
+  }
+
+  event.prevent_default()
+  Window.focus(field_id)
+}
 
 pub view WordForm() {
   action shake() {
@@ -31,7 +51,10 @@ pub view WordForm() {
       type="button"
       class="ghost icon"
       aria-label="Erase a letter"
-      on.click={voyage.erase_letter()}
+      on.click={
+        voyage.erase_letter()
+        focus_unless_touching(event)
+      }
     >
       <Icon name={icons.delete}/>
     </button>

@@ -1,0 +1,57 @@
+import test_tabs { BrowserTab, css, open_blank_tab }
+import ./helpers { open_game, pixel_of, spell, status_line }
+
+with test_tabs
+
+const seas = [(22.0, 8.0), (31.0, 11.0), (23.0, 15.0), (22.0, 8.0)]
+
+fn click_node(tab: BrowserTab, x: F64, y: F64) {
+  (left, top) = pixel_of(tab, x, y)
+  tab.point_at(css("canvas"), left, top)
+  tab.pointer_down()
+  tab.pointer_up()
+}
+
+test "clicking the spots spells a word, and bare ice adds nothing" {
+  tab = open_game()
+  click_node(tab, 36.0, 12.0)
+  for (x, y) in seas { click_node(tab, x, y) }
+  expect tab.value("Word") == "SEAS"
+  tab.press("enter")
+  expect tab.texts(css(".log li")) == ["SEAS 19"]
+}
+
+test "a letter that has drifted off can't be clicked or spelled" {
+  tab = open_game()
+  click_node(tab, 14.0, 14.0)
+  expect tab.value("Word") == "C"
+  spell(tab, "clamp")
+  click_node(tab, 14.0, 14.0)
+  expect tab.value("Word") == ""
+  tab.type("Word", "cat")
+  expect status_line(tab) == "There's no C on the ice."
+}
+
+test "a phone turns the chart, and its spots can be tapped without raising the keyboard" {
+  tab = open_blank_tab()
+  tab.add_touch_screen()
+  tab.resize(390, 760)
+  tab.set_frame_rate(5)
+  tab.visit("/")
+  tab.focus("Crack")
+  for (x, y) in seas {
+    (left, top) = pixel_of(tab, x, y)
+    tab.finger_down(css("canvas"), left, top)
+    tab.finger_up()
+  }
+
+  expect status_line(tab) == "SEAS takes 19 breath, and moves them 8 dots on."
+  expect not tab.is_focused("Word") and not tab.overflows_horizontally(css("html"))
+}
+
+test "typing goes to the field after a button has taken the focus" {
+  tab = open_game()
+  tab.click("Bering Strait, 0 stars")
+  for key in ["backspace", "7", "s", "e", "a"] { tab.press(key) }
+  expect tab.value("Word").upper_ascii().ends_with("SEA") and tab.is_focused("Word")
+}
