@@ -67,10 +67,8 @@ fn explain(refusal: Refusal, game: Game, word: Str, cost: Int) -> Advice {
 }
 
 fn missing_letter(game: Game, word: Str) -> Char {
-  Char(
-    word.bytes.first_where(letter => game.plan([letter].utf8_lossy()) is none)
-      else panic("a letter is missing")
-  )
+  letters = game.spots().map(spot => spot.letter)
+  Char(word.bytes.first_where(letter => not letters.has(letter)) else panic("a letter is missing"))
 }
 
 // With less than this, few words are within the mother's means.

@@ -12,17 +12,24 @@ import ./word_bar
 
 live preview = voyage.plan.map(plan => Preview(voyage.game, voyage.word, plan, voyage.can_crack))
 
+live description = {
+  letters = voyage.game.spots().sorted_by(spot => spot.node.x).map(spot => "{Char(spot.letter)}")
+  "The sea ice. Its weak spots, from the start of the route to the end, are {letters.join(", ")}."
+}
+
 pub view Board() {
   var is_over_spot = false
 
-  <canvas
-    role="img"
-    aria-label="The sea ice"
+  // The pointer is only a shortcut, since every letter can be typed.
+  <div
+    class="board"
+    role="presentation"
     class.over-spot={@is_over_spot}
-    on.mount={await animate(element)}
     on.pointermove={@is_over_spot = letter_under(event) is not none}
     on.click={tap(event)}
-  ></canvas>
+  >
+    <canvas role="img" aria-label={@description} on.mount={await animate(element)}></canvas>
+  </div>
 }
 
 fn tap(event: PointerEvent) {
@@ -36,8 +43,7 @@ const tap_radius = 28.0
 fn letter_under(event: PointerEvent) -> u8? {
   camera = Camera { width: event.width, height: event.height }
   pointer = Vector { x: event.x, y: event.y }
-  distances = voyage.game.chart.spots
-    .filter(spot => voyage.game.sheet.has_ice_at(spot.node))
+  distances = voyage.game.spots()
     .map(spot => ((camera.to_screen(shapes.position(spot.node)) - pointer).length(), spot.letter))
   (distance, letter) = try distances.min_by(pair => pair.0)
   if distance <= max(tap_radius, camera.scale()) { letter } else { none }

@@ -32,9 +32,7 @@ pub fn draw_route(brush: Brush, game: Game, place: Size) {
 pub fn spot_radius(brush: Brush) -> F64 { brush.at_least(0.56, 12.0) }
 
 pub fn draw_spots(brush: Brush, game: Game) {
-  for spot in game.chart.spots {
-    if game.sheet.has_ice_at(spot.node) { draw_spot(brush, spot, position(spot.node)) }
-  }
+  for spot in game.spots() { draw_spot(brush, spot, position(spot.node)) }
 }
 
 pub fn draw_spot(brush: Brush, spot: Spot, center: Vector) {

@@ -3,7 +3,7 @@ import ./chart { Chart }
 import ./ice { Sheet }
 import ./lattice { Node, seam_count }
 import ./migration { is_safe }
-import ./spelling
+import ./spelling { Spot }
 import ./words
 
 pub type Breath = Int where 1 <= it <= 999
@@ -38,6 +38,9 @@ pub fn Game.new(chart: Chart, strength: Strength) -> Game {
 }
 
 pub fn Game.has_arrived(self) -> Bool { @place == @chart.route.size - 1 }
+
+// The weak spots that haven't drifted away.
+pub fn Game.spots(self) -> List<Spot> { @chart.spots.filter(spot => @sheet.has_ice_at(spot.node)) }
 
 // Works out what these letters would do, whether or not they make a word. It gives none if one of
 // them isn't on the ice.
