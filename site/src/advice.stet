@@ -1,5 +1,6 @@
 // What the page says about the word that's being typed, and about the one that was just cracked.
 import ./rules/game { Game, Plan, Refusal }
+import ./rules/hints { Hint }
 import ./rules/legs { Leg }
 import ./rules/words
 
@@ -69,6 +70,15 @@ fn explain(refusal: Refusal, game: Game, word: Str, cost: Int) -> Advice {
 fn missing_letter(game: Game, word: Str) -> Char {
   letters = game.spots().map(spot => spot.letter)
   Char(word.bytes.first_where(letter => not letters.has(letter)) else panic("a letter is missing"))
+}
+
+pub fn on_clue(hint: Hint, start: Str) -> Advice {
+  blanks = " _".repeat(hint.word.size - start.size)
+  Advice { text: "{start}{blanks} would move them {dots(hint.dots)} on. Ask again for another letter." }
+}
+
+pub fn no_hint() -> Advice {
+  Advice { text: "No one everyday word moves them on from here. Try two together, or Undo." }
 }
 
 // With less than this, few words are within the mother's means.

@@ -1,6 +1,8 @@
 // The state of the player's voyage.
 import storage
+import worker
 import ./advice { Advice }
+import ./rules/hints { Hint }
 import ./rules/legs { Leg }
 import ./rules/logbook { Logbook }
 import ./rules/words
@@ -24,8 +26,13 @@ pub live can_crack = @game.refusal(@word, @plan) is none
 // What to say while the field is empty, in place of the usual advice.
 var news: Advice? = none
 
+// The hint for the ice as it is now, once one has been asked for.
+var hint: Hint? = none
+
 pub live status = if @word.is_empty() {
   @news else advice.on_waiting(@leg, @game)
+} else if @hint is some(hint) and hint.word != @word and hint.word.starts_with(@word) {
+  advice.on_clue(hint, @word)
 } else {
   advice.on_typing(@game, @word, @plan)
 }
@@ -46,6 +53,19 @@ pub fn crack() -> Bool {
   @news = advice.on_cracking(before, @game)
   show.begin(before, @game, stops)
   true
+}
+
+// Each call puts one more letter of the hint in the field.
+pub action give_clue() {
+  skip if running
+
+  if @hint is none {
+    now = @game
+    @hint = await worker.run(() => hints.find(now)) else hints.find(now)
+  }
+
+  @typed = @hint?.next_clue(@word) else ""
+  if @hint is none { @news = advice.no_hint() }
 }
 
 pub fn undo() {
@@ -74,5 +94,7 @@ fn record(all_words: [Text]) {
 
 fn forget_last_word() {
   @news = none
+  @hint = none
+  give_clue.stop()
   show.cancel()
 }

@@ -65,3 +65,36 @@ test "saved words that can't be played are dropped, and the game goes on" {
   tab.reload()
   expect log(tab) == [] and status_line(tab).ends_with("Try SEAS.")
 }
+
+fn ask_for_hint(tab: BrowserTab) {
+  tab.click("Hint")
+  wait(100ms)
+}
+
+test "a hint comes a letter at a time, and does what it promised" {
+  tab = open_game()
+  ask_for_hint(tab)
+  expect status_line(tab) == "E _ _ _ would move them 8 dots on. Ask again for another letter."
+  for _ in 0..4 { ask_for_hint(tab) }
+  expect status_line(tab) == "EASE takes 19 breath, and moves them 8 dots on."
+  tab.press("enter")
+  expect status_line(tab) == "They swim 8 dots on, and she fills her lungs."
+}
+
+test "a hint that's still being found is dropped when the ice changes" {
+  tab = open_game()
+  tab.click("Hint")
+  tab.click("Bering Strait, 0 stars")
+  wait(100ms)
+  expect tab.value("Word") == ""
+}
+
+test "a mother who's out of breath gets no hint, and is pointed to Undo" {
+  tab = open_game()
+  spell(tab, "dim")
+  spell(tab, "road")
+  expect status_line(tab) == "She has only 5 breath left. Undo gives it back."
+  ask_for_hint(tab)
+  expect status_line(tab)
+    == "No one everyday word moves them on from here. Try two together, or Undo."
+}

@@ -1,0 +1,46 @@
+// Finds a word that moves the whales on.
+import ./game { Game }
+
+// A hint is only ever one of these everyday words, so that a few of its letters can give it away.
+const familiar: Str = embed "familiar.txt"
+
+pub data Hint { word: Text, dots: Int, cost: Int }
+
+// A pool is worth some breath in itself, or the best hint would often be a nibble at the ice's
+// edge.
+const breath_per_turn = 15
+
+// The everyday word that gains the most dots for its breath, or none if none gains any.
+pub fn find(game: Game) -> Hint? {
+  // A hint can always be played, and does what it says.
+  claim if result is some(hint) { is_sound(game, hint) }
+
+  var best: Hint? = none
+  for word in familiar.upper_ascii().words() {
+    invariant if best is some(hint) { is_sound(game, hint) }
+
+    plan = game.plan(word) else continue
+    hint = Hint { word, dots: plan.place - game.place, cost: plan.cost }
+    is_better = hint.dots > 0 and worth(hint) > (best.map(worth) else 0.0)
+    if is_better and game.refusal(word, plan) is none { best = hint }
+  }
+
+  best
+}
+
+spec fn is_sound(game: Game, hint: Hint) -> Bool {
+  game.plan(hint.word) is some(plan)
+    and game.refusal(hint.word, plan) is none
+    and plan.cost == hint.cost
+    and plan.place == game.place + hint.dots
+    and hint.dots > 0
+}
+
+fn worth(hint: Hint) -> F64 { F64(hint.dots) / F64(hint.cost + breath_per_turn) }
+
+// The start of the hint, with one more letter than the player has right so far.
+pub fn Hint.next_clue(self, typed: Str) -> Text {
+  var right = 0
+  while right < min(typed.size, @word.size) and typed[right] == @word[right] { right += 1 }
+  @word.first_bytes(right + 1)
+}
