@@ -74,7 +74,9 @@ fn missing_letter(game: Game, word: Str) -> Char {
 
 pub fn on_clue(hint: Hint, start: Str) -> Advice {
   blanks = " _".repeat(hint.word.size - start.size)
-  Advice { text: "{start}{blanks} would move them {dots(hint.dots)} on. Ask again for another letter." }
+  Advice {
+    text: "{start}{blanks} would move them {dots(hint.dots)} on. Ask again for another letter.",
+  }
 }
 
 pub fn no_hint() -> Advice {

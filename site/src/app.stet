@@ -3,6 +3,7 @@ import widgets/dialog
 import widgets/tooltips
 import ./board { Board }
 import ./journey { Arrival, LegPicker }
+import ./options { Options }
 import ./show
 import ./tools { Moves, Tools }
 import ./voyage
@@ -19,6 +20,7 @@ view Page() {
         </p>
       </hgroup>
       <LegPicker/>
+      <Options/>
     </header>
     <main>
       <Board key={voyage.leg}/>

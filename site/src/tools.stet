@@ -7,10 +7,15 @@ import ./word_bar
 
 pub view Tools() {
   <div class="tools">
-    <button class="ghost" disabled={voyage.game.has_arrived()} aria-busy={voyage.give_clue.running} on.click={
-      voyage.give_clue()
-      word_bar.focus_unless_touching(event)
-    }>
+    <button
+      class="ghost"
+      disabled={voyage.game.has_arrived()}
+      aria-busy={voyage.give_clue.running}
+      on.click={
+        voyage.give_clue()
+        word_bar.focus_unless_touching(event)
+      }
+    >
       <Icon name={icons.lightbulb}/><span>"Hint"</span>
     </button>
     <button class="ghost" disabled={voyage.moves.is_empty()} on.click={voyage.undo()}>

@@ -11,7 +11,7 @@ import ./shapes
 import ./terrain
 import ./vector { Vector, along, noise, scatter }
 
-pub const seconds_to_dive = 0.5
+const seconds_to_dive = 0.5
 const seconds_before_swimming = 0.9
 
 pub type Breakup {
@@ -31,6 +31,7 @@ pub fn Breakup.new(before: Game, after: Game, stops: [Node]) -> Breakup {
 }
 
 // These times are all in seconds.
+pub fn Breakup.cracks_at(self) -> F64 { seconds_to_dive }
 pub fn Breakup.time_to_crack(self) -> F64 { (F64(@crack.size) * 0.03).clamp(0.5, 1.9) }
 pub fn Breakup.parts_at(self) -> F64 { seconds_to_dive + @time_to_crack() + 0.15 }
 fn Breakup.time_to_swim(self) -> F64 { min(0.5 + @dots_to_swim * 0.13, 2.4) }
