@@ -10,6 +10,8 @@
 }
 
 body { background: var(--night) }
+dialog { border-color: #1d3d55; background: var(--night) }
+.ghost:hover:enabled { background: #143650 }
 
 .game {
   display: grid;

@@ -19,8 +19,8 @@ pub fn on_waiting(leg: Leg, game: Game) -> Advice {
 }
 
 table opening(leg: Leg) -> Str {
-  :anadyr       => "Crack a ring round a gold dot, and the slab inside drifts away. Try SEAS."
-  :st_lawrence  => "Open water is as good as a crack. Try a word that starts and ends at the edge."
+  :anadyr       => "The calf needs air. Spell a ring round a gold dot, and the ice inside drifts away. Try SEAS."
+  :st_lawrence  => "Open water is as good as a crack. Try a word that starts and ends at the near edge."
   :bering       => "The Diomede Islands are shore too, and they hold any ice that touches them."
   :point_hope   => "Old cracks cost nothing, so two short words can share one ring."
   :icy_cape     => "The calf is tiring, and the shoals pin the ice in place. Cut between them."
@@ -99,9 +99,7 @@ pub fn on_cracking(before: Game, after: Game) -> Advice {
   } else if after.sheet.ground != before.sheet.ground {
     Advice { text: "The ice drifts off, but the calf needs a gold dot in open water." }
   } else {
-    Advice {
-      text: "The shore still holds that ice. Close the crack into a ring, or run it out to water.",
-    }
+    Advice { text: "The shore still holds that ice. Another word could close the ring." }
   }
 }
 

@@ -1,8 +1,11 @@
 // The buttons in the header's corner.
 import icons { Icon }
+import ./help { Help }
 import ./sound
 
 pub view Options() {
+  var shows_help = false
+
   <div class="options">
     <button
       class="ghost icon"
@@ -13,5 +16,14 @@ pub view Options() {
     >
       <Icon name={if sound.is_muted { icons.volume_x } else { icons.volume_2 }}/>
     </button>
+    <button
+      class="ghost icon"
+      aria-label="How to play"
+      data-tip="How to play"
+      on.click={@shows_help = true}
+    >
+      <Icon name={icons.circle_question_mark}/>
+    </button>
+    if @shows_help { <Help on.close={@shows_help = false}/> }
   </div>
 }

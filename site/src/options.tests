@@ -14,3 +14,12 @@ test "the sound can be turned off in the middle of a crack, and stays off" {
   expect tab.attribute("Sound", "aria-pressed") == "false"
   expect tab.texts(css(".log li")) == ["SEAS 19"]
 }
+
+test "the help opens and closes, and keys pressed in it spell nothing" {
+  tab = open_game()
+  tab.click("How to play")
+  expect tab.is_visible("Cut a slab loose")
+  tab.press("s")
+  tab.click("Back to the ice")
+  expect not tab.is_visible("Cut a slab loose") and tab.value("Word") == ""
+}

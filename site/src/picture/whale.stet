@@ -101,7 +101,7 @@ pub fn Whale.draw_blow(self, brush: Brush, seconds_at_surface: F64) {
   for lean in [-0.62, 0.62] {
     for puff in [0.08, 0.16, 0.24, 0.31] {
       center = @position + vector.heading(@heading + pi + lean) * size * puff
-      brush.disc(center, size * puff * 0.34, "rgb(245 252 255 / {0.5 * (1.0 - part)})")
+      brush.disc(center, size * puff * 0.34, "rgb(245 252 255 / {0.8 * (1.0 - part)})")
     }
   }
 }
