@@ -12,11 +12,12 @@ pub spec fn spells(sheet: Sheet, spots: [Spot], word: [u8], stops: [Node]) -> Bo
   }
 }
 
-// The way to spell a word that takes least breath, or none if the ice lacks one of its letters.
+// The way to spell a word that takes least breath, or none if the ice lacks one of its letters. Of
+// ways that cost the same, it's the one that keeps nearest to the whales.
 //
 // This tries every way. Going a letter at a time wouldn't do, since a word can double back along
 // its own crack, and what a stretch costs then depends on all that came before it.
-pub fn cheapest_stops(sheet: Sheet, spots: [Spot], word: [u8]) -> List<Node>? {
+pub fn cheapest_stops(sheet: Sheet, spots: [Spot], word: [u8], whales: Node) -> List<Node>? {
   claim if result is some(stops) { spells(sheet, spots, word, stops) }
   claim every other: List<Node> {
     if spells(sheet, spots, word, other) {
@@ -24,7 +25,9 @@ pub fn cheapest_stops(sheet: Sheet, spots: [Spot], word: [u8]) -> List<Node>? {
     }
   }
 
-  spellings(sheet, spots, word).min_by(stops => cost(sheet, stops))
+  spellings(sheet, spots, word).min_by(stops => {
+    (cost(sheet, stops), stops.sum(stop => lattice.distance(stop, whales)))
+  })
 }
 
 fn spellings(sheet: Sheet, spots: [Spot], word: [u8]) -> List<List<Node>> {
