@@ -114,18 +114,9 @@ fn follow(edit exits: Map<Corner, List<Corner>>, start: Corner) -> List<Vector> 
   points
 }
 
-pub fn cells_of(sheet: Sheet, kind: ice.Ground) -> List<Cell> {
-  var cells = List<Cell>()
-  for cell in 0..cell_count {
-    if sheet.ground[cell] == kind { cells.push(cell) }
-  }
-
-  cells
-}
-
 // The ice that a word set loose, in the pieces that its cracks have cut it into.
 pub fn slabs(before: Sheet, after: Sheet) -> List<List<Cell>> {
-  var loose = Set.of(cells_of(before, :ice).filter(cell => after.ground[cell] == :water))
+  var loose = Set.of(ice.cells_of(before.ground, :ice).filter(cell => after.ground[cell] == :water))
   var found = List<List<Cell>>()
   for first in 0..cell_count {
     if not loose.swap_remove(first) { continue }

@@ -26,8 +26,8 @@ pub fn paint(sheet: Sheet, camera: Camera, sharpness: F64) -> OffscreenCanvas {
   pen.line_join = :round
   pen.line_cap = :round
 
-  paint_ice(pen, paths.areas(shapes.outline(shapes.cells_of(sheet, :ice))))
-  paint_land(pen, paths.areas(shapes.outline(shapes.cells_of(sheet, :land))))
+  paint_ice(pen, paths.areas(shapes.outline(ice.cells_of(sheet.ground, :ice))))
+  paint_land(pen, paths.areas(shapes.outline(ice.cells_of(sheet.ground, :land))))
   paint_cracks(pen, sheet)
   layer
 }

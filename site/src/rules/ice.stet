@@ -112,56 +112,15 @@ fn held_cells(ground: Grounds, cracked: Cracks) -> List<Bool> {
   claim result.size == cell_count
   claim every cell in 0..cell_count { result[cell] == is_held(ground, cracked, cell) }
 
-  var held = List.filled(cell_count, false), waiting = List<Cell>()
-  for cell in 0..cell_count {
-    invariant held.size == cell_count
-    invariant every c in 0..cell_count { held[c] == (c < cell and ground[c] == :land) }
-    invariant every c in 0..cell_count { held[c] == waiting.has(c) }
-
-    if ground[cell] == :land {
-      held[cell] = true
-      waiting.push(cell)
-    }
-  }
-
-  prove every c in 0..cell_count {
-    if held[c] { is_held(ground, cracked, c) }
-  } by {
-    land_is_held(ground, cracked, c)
-  }
-
+  var held = ground.map(kind => kind == :land), waiting = cells_of(ground, :land)
+  proof search_begins(ground, cracked, held, waiting)
   while waiting.pop() is some(cell) {
-    invariant held.size == cell_count
-    invariant every c in waiting { held[c] }
-    invariant every c in 0..cell_count {
-      if ground[c] == :land { held[c] }
-    }
+    invariant is_searching(ground, cracked, held, waiting)
 
-    invariant every c in 0..cell_count {
-      if held[c] { is_held(ground, cracked, c) }
-    }
-
-    invariant every c in 0..cell_count {
-      if held[c] and not waiting.has(c) { has_spread(ground, cracked, held, c) }
-    }
-
-    for at, next in neighbors(cell) {
-      invariant held.size == cell_count and held[cell]
-      invariant every c in waiting { held[c] }
-      invariant every c in 0..cell_count {
-        if ground[c] == :land { held[c] }
-      }
-
-      invariant every c in 0..cell_count {
-        if held[c] { is_held(ground, cracked, c) }
-      }
-
-      invariant every c in 0..cell_count {
-        if held[c] and c != cell and not waiting.has(c) { has_spread(ground, cracked, held, c) }
-      }
-
-      invariant every k in 0..at {
-        if holds(ground, cracked, cell, neighbors(cell)[k]) { held[neighbors(cell)[k]] }
+    for side, next in neighbors(cell) {
+      invariant is_searching(ground, cracked, held, waiting + [cell])
+      invariant every done in neighbors(cell)[..side] {
+        if holds(ground, cracked, cell, done) { held[done] }
       }
 
       if not held[next] and holds(ground, cracked, cell, next) {
@@ -179,6 +138,17 @@ fn held_cells(ground: Grounds, cracked: Cracks) -> List<Bool> {
   }
 
   held
+}
+
+pub fn cells_of(ground: Grounds, kind: Ground) -> List<Cell> {
+  claim every cell in 0..cell_count { result.has(cell) == (ground[cell] == kind) }
+
+  var cells = List<Cell>()
+  for cell in 0..cell_count {
+    if ground[cell] == kind { cells.push(cell) }
+  }
+
+  cells
 }
 
 // Whether a cell that's held also holds this neighbor.

@@ -63,6 +63,8 @@ pub fn fresh_seams(sheet: Sheet, stops: [Node]) -> List<Seam> {
     result.has(seam) == (sheet.is_whole(seam) and seams_on(trail(stops)).has(seam))
   }
 
+  // Nobody pays for an old crack, or for the same new one twice.
+  claim every seam in result { not sheet.cracked[seam] }
   claim every later in 0..result.size {
     every earlier in 0..later { result[earlier] != result[later] }
   }
@@ -79,6 +81,7 @@ pub fn fresh_seams(sheet: Sheet, stops: [Node]) -> List<Seam> {
 pub fn trail(stops: [Node]) -> List<Node> {
   claim every i in 1..result.size { lattice.distance(result[i - 1], result[i]) == 1 }
   claim every stop in stops { result.has(stop) }
+  claim if stops.size > 0 { result.size == 1 + span(stops) }
 
   first = stops.first() else return []
   var nodes: List<Node> = [first]
@@ -86,11 +89,19 @@ pub fn trail(stops: [Node]) -> List<Node> {
     invariant nodes.size > 0 and nodes[nodes.size - 1] == stops[i - 1]
     invariant every k in 1..nodes.size { lattice.distance(nodes[k - 1], nodes[k]) == 1 }
     invariant every stop in stops[..i] { nodes.has(stop) }
+    invariant nodes.size == 1 + span(stops[..i])
 
     nodes.extend(line(stops[i - 1], stops[i])[1..])
   }
 
   nodes
+}
+
+// The distance from the first stop to the last, by way of the others.
+pub spec fn span(stops: [Node]) -> Int {
+  if stops.size < 2 { return 0 }
+  last = stops.size - 1
+  span(stops[..last]) + lattice.distance(stops[last - 1], stops[last])
 }
 
 pub fn seams_on(nodes: [Node]) -> List<Seam> {

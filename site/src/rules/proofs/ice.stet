@@ -9,6 +9,37 @@ spec fn has_spread(ground: Grounds, cracked: Cracks, held: [Bool], cell: Cell) -
   }
 }
 
+// All the land is marked, and nothing that isn't held. Each marked cell is either waiting its turn
+// or has had it.
+spec fn is_searching(ground: Grounds, cracked: Cracks, held: [Bool], waiting: [Cell]) -> Bool {
+  held.size == cell_count
+    and (every c in waiting { held[c] })
+    and (every c in 0..cell_count {
+      if ground[c] == :land { held[c] }
+    })
+    and (every c in 0..cell_count {
+      if held[c] { is_held(ground, cracked, c) }
+    })
+    and (every c in 0..cell_count {
+      if held[c] and not waiting.has(c) { has_spread(ground, cracked, held, c) }
+    })
+}
+
+proof fn search_begins(ground: Grounds, cracked: Cracks, held: [Bool], waiting: [Cell]) {
+  require held.size == cell_count
+  require every c in 0..cell_count {
+    held[c] == (ground[c] == :land) and held[c] == waiting.has(c)
+  }
+
+  claim is_searching(ground, cracked, held, waiting)
+
+  prove every c in 0..cell_count {
+    if held[c] { is_held(ground, cracked, c) }
+  } by {
+    land_is_held(ground, cracked, c)
+  }
+}
+
 proof fn land_is_held(ground: Grounds, cracked: Cracks, cell: Cell) {
   require ground[cell] == :land
   claim is_held(ground, cracked, cell)
