@@ -57,3 +57,10 @@ test "a letter can be erased, and Escape clears the field" {
   tab.press_in("Word", "escape")
   expect tab.value("Word") == "" and breath(tab) == "Breath 60 of 60"
 }
+
+test "nothing that a person does at random breaks the page" {
+  set_time_limit(120s)
+  tab = open_game()
+  spell(tab, "seas")
+  tab.run_random_steps(60)
+}

@@ -1,0 +1,136 @@
+// These read the canvas back, a pixel at a time.
+import test_tabs { BrowserTab, TestColor, css, wait }
+import ../helpers { open_game, pixel_of, spell }
+import ../rules/lattice { Node }
+import ../rules/legs { Leg }
+import ./vector { Vector }
+
+with test_tabs
+
+type Look = ice | water | tinted | gold | orange | other
+
+fn look_of(color: TestColor) -> Look {
+  match (color.r, color.g, color.b) {
+    (230.., 150..=190, ..=60) => :gold
+    (220.., 60..=110, ..=80) => :orange
+    (185.., 205.., 220..) => :ice
+    (120..=175, 180..=215, 205..) => :tinted
+    (..=70, 75..=150, 110..=175) => :water
+    else => :other
+  }
+}
+
+fn look_at(tab: BrowserTab, x: F64, y: F64) -> Look {
+  (left, top) = pixel_of(tab, x, y)
+  look_of(tab.color_at(css("canvas"), left, top))
+}
+
+// The page's own position of a point, for marks that are too small to find by `pixel_of`.
+fn color_near(tab: BrowserTab, point: Vector) -> TestColor {
+  box = tab.bounding_box(css("canvas"))
+  pixel = Camera { width: box.width, height: box.height }.to_screen(point)
+  tab.color_at(css("canvas"), pixel.x, pixel.y)
+}
+
+fn gold_dots(tab: BrowserTab) -> List<Int> {
+  var found = List<Int>()
+  for i, dot in shapes.route_points(Leg.anadyr.start().chart.route)[..20] {
+    if look_of(color_near(tab, dot)) == :gold { found.push(i) }
+  }
+
+  found
+}
+
+// SEAS goes round (24.5, 9.7) on the first chart, and not round (18, 9).
+test "a slab is tinted in the preview, stays while the crack runs, and leaves water" {
+  tab = open_game()
+  wait(600ms)
+  expect look_at(tab, 24.5, 9.7) == :ice
+  tab.type("Word", "seas")
+  wait(400ms)
+  expect (look_at(tab, 24.5, 9.7), look_at(tab, 18.0, 9.0)) == (:tinted, :ice)
+  tab.press("enter")
+  wait(400ms)
+  expect look_at(tab, 25.0, 13.2) == :ice
+  wait(6s)
+  expect (look_at(tab, 24.5, 9.7), look_at(tab, 18.0, 9.0)) == (:water, :ice)
+  tab.click("Undo")
+  wait(3s)
+  expect look_at(tab, 24.5, 9.7) == :ice
+}
+
+test "the preview lights the spots that the word would use, and not their twins" {
+  tab = open_game()
+  tab.type("Word", "sea")
+  wait(600ms)
+  lit = Leg.anadyr.start().chart.spots.filter(spot => {
+    look_of(color_near(tab, shapes.position(spot.node) - Vector { x: 0.46 })) == :orange
+  })
+
+  expect lit.map(spot => (spot.node.x, spot.node.y)) == [(22, 8), (31, 11), (23, 15)]
+}
+
+test "the gold dots are the eight ahead of the calf" {
+  tab = open_game()
+  wait(600ms)
+  expect gold_dots(tab) == [2, 3, 4, 5, 6, 7, 8, 9]
+  spell(tab, "seas")
+  wait(6s)
+  expect gold_dots(tab) == [10, 11, 12, 13, 14, 15, 16, 17]
+}
+
+test "an old crack stays drawn, after a reload too" {
+  tab = open_game()
+  wait(600ms)
+  trail = shapes.crack_points(lattice.line(Node { x: 22, y: 8 }, Node { x: 31, y: 11 }))
+  expect color_near(tab, trail[6]).r > 185
+  spell(tab, "sea")
+  tab.reload()
+  wait(600ms)
+  expect color_near(tab, trail[6]).r < 100
+}
+
+test "with reduced motion, the pool and the whales are there at once" {
+  tab = open_game()
+  tab.set_reduced_motion(true)
+  wait(600ms)
+  expect color_near(tab, Vector { x: 4.3, y: 10.0 }).b < 90
+  spell(tab, "seas")
+  wait(400ms)
+  expect look_at(tab, 24.5, 9.7) == :water
+  expect color_near(tab, Vector { x: 4.3, y: 10.0 }).b > 110
+}
+
+test "in mid-game, the canvas has ice and water where the rules do" {
+  set_time_limit(120s)
+  tab = open_game()
+  tab.click("Icy Cape, 0 stars")
+  var game = Leg.icy_cape.start()
+  for word in ["BATH", "TILT", "POND", "DEAD"] {
+    spell(tab, word)
+    game.play(word)
+  }
+
+  wait(8s)
+  marked = game.chart.route + game.spots().map(spot => spot.node)
+  var looks = List<Look>()
+  for y in 2..21 {
+    for x in 2..71 by 3 {
+      node = lattice.node_at(x, y) else continue
+      if marked.any(mark => lattice.distance(mark, node) < 2) { continue }
+      if lattice.distance(game.chart.route[game.place], node) < 5 { continue }
+      is_unbroken = node.cells().all(cell => {
+        game.sheet.ground[cell] == :ice
+          and not game.sheet.cracked[2 * cell]
+          and not game.sheet.cracked[2 * cell + 1]
+      })
+
+      if not is_unbroken and not game.sheet.is_clear_at(node) { continue }
+      look = look_at(tab, F64(x), F64(y))
+      expect (node, look) == (node, if is_unbroken { Look.ice } else { Look.water })
+      looks.push(look)
+    }
+  }
+
+  expect looks.count(look => look == :ice) > 20 and looks.count(look => look == :water) > 10
+}
