@@ -1,4 +1,4 @@
-import test_tabs
+import test_tabs { css, wait }
 import ./helpers { breath, open_game, spell, status_line }
 
 with test_tabs
@@ -63,4 +63,16 @@ test "nothing that a person does at random breaks the page" {
   tab = open_game()
   spell(tab, "seas")
   tab.run_random_steps(60)
+}
+
+test "the bar shows what a word would take, and what it would leave" {
+  tab = open_game()
+  spell(tab, "sea")
+  tab.type("Word", "dim")
+  wait(1s)
+  whole = tab.bounding_box(css(".bar")).width
+  expect breath(tab) == "Breath 48 of 60 −26"
+  for (part, share) in [(".kept", 48.0 - 26.0), (".needed", 26.0)] {
+    expect (tab.bounding_box(css(part)).width - whole * share / 60.0).abs() < 1.0
+  }
 }

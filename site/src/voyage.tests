@@ -98,3 +98,11 @@ test "a mother who's out of breath gets no hint, and is pointed to Undo" {
   expect status_line(tab)
     == "No one everyday word moves them on from here. Try two together, or Undo."
 }
+
+test "a hint is found afresh for each leg" {
+  tab = open_game()
+  ask_for_hint(tab)
+  tab.click("Cape Bathurst, 0 stars")
+  ask_for_hint(tab)
+  expect status_line(tab).starts_with("F _ _ _ _ would move them 13 dots on.")
+}

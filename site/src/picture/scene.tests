@@ -134,3 +134,12 @@ test "in mid-game, the canvas has ice and water where the rules do" {
 
   expect looks.count(look => look == :ice) > 20 and looks.count(look => look == :water) > 10
 }
+
+test "Undo stops the show, so a slab that's put back never drifts" {
+  tab = open_game()
+  spell(tab, "seas")
+  tab.click("Undo")
+  wait(1400ms)
+  trail = shapes.crack_points(lattice.line(Node { x: 22, y: 8 }, Node { x: 31, y: 11 }))
+  expect color_near(tab, trail[6]).r > 185
+}
