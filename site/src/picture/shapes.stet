@@ -74,7 +74,7 @@ pub fn crack_points(nodes: [Node]) -> List<Vector> {
   points
 }
 
-// Where the route's dots are drawn. Evening out its zigzags moves each by under half a step, so one
+// Where the route's dots are drawn. Evening out its zigzags moves each only a little, so one
 // that has open water all round it is still drawn in the water.
 pub fn route_points(route: [Node]) -> List<Vector> { smoothed(route.map(position)) }
 

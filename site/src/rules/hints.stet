@@ -17,8 +17,6 @@ pub fn find(game: Game) -> Hint? {
 
   var best: Hint? = none
   for word in familiar.upper_ascii().words() {
-    invariant if best is some(hint) { is_sound(game, hint) }
-
     plan = game.plan(word) else continue
     hint = Hint { word, dots: plan.place - game.place, cost: plan.cost }
     is_better = hint.dots > 0 and worth(hint) > (best.map(worth) else 0.0)

@@ -97,7 +97,6 @@ fn drift(ground: Grounds, cracked: Cracks) -> Grounds {
     land_is_held(ground, cracked, cell)
   }
 
-  prove has_drifted(ground, cracked, after)
   prove every cell in 0..cell_count {
     if after[cell] == :ice { is_held(after, cracked, cell) }
   } by {

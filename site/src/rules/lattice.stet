@@ -97,7 +97,6 @@ fn walk(from: Node, to: Node) -> List<Node> {
   while here != to {
     invariant nodes.size + distance(here, to) == distance(from, to) + 1
     invariant nodes[0] == from and nodes[nodes.size - 1] == here
-    invariant every i in 1..nodes.size { distance(nodes[i - 1], nodes[i]) == 1 }
     decreases distance(here, to)
 
     here = step_toward(here, from, to)

@@ -18,6 +18,7 @@ pub fn furthest(sheet: Sheet, route: [Node], reach: Size, from: Size) -> Size {
 
   var place = from
   for next in from + 1..route.size {
+    // The calf can get to `place`, and there has been no air within her reach since.
     invariant place < next and is_safe(sheet, route, reach, from, place)
     invariant every k in place + 1..next { k > place + reach or not sheet.is_clear_at(route[k]) }
 

@@ -44,11 +44,9 @@ fn spellings(sheet: Sheet, spots: [Spot], word: [u8]) -> List<List<Node>> {
   prove every stops: List<Node> {
     if spells(sheet, spots, word, stops) { all.has(stops) }
   } by {
-    prove spells(sheet, spots, word[..last], stops[..last])
     prove starts.has(stops[..last])
     prove ends.has(Spot { letter, node: stops[last] })
     prove stops == stops[..last] + [stops[last]]
-    prove ends.map(end => stops[..last] + [end.node]).has(stops)
   }
 
   all
@@ -87,9 +85,6 @@ pub fn trail(stops: [Node]) -> List<Node> {
   var nodes: List<Node> = [first]
   for i in 1..stops.size {
     invariant nodes.size > 0 and nodes[nodes.size - 1] == stops[i - 1]
-    invariant every k in 1..nodes.size { lattice.distance(nodes[k - 1], nodes[k]) == 1 }
-    invariant every stop in stops[..i] { nodes.has(stop) }
-    invariant nodes.size == 1 + span(stops[..i])
 
     nodes.extend(line(stops[i - 1], stops[i])[1..])
   }

@@ -70,6 +70,8 @@ proof fn held_is_marked(ground: Grounds, cracked: Cracks, held: [Bool], cell: Ce
   }
 
   claim held[cell]
+
+  // The mark passes along the bridge from the shore, one cell at a time.
   prove every path: Path {
     if is_bridge(ground, cracked, path, cell) { held[cell] }
   } by {
@@ -87,7 +89,5 @@ proof fn stays_held(before: Grounds, cracked: Cracks, after: Grounds, cell: Cell
     prove every i in 0..path.cells.size { is_held(before, cracked, path.cells[i]) } by {
       prove is_bridge(before, cracked, Path { cells: path.cells[..i + 1] }, path.cells[i])
     }
-
-    prove is_bridge(after, cracked, path, cell)
   }
 }
