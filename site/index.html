@@ -6,6 +6,7 @@
   <title>Cracking Words in the Ice</title>
   <meta name="description" content="Spell words to crack the sea ice, so that a bowhead whale and her calf can breathe.">
   <meta name="theme-color" content="#081c2b">
+  <link rel="icon" href="/icon.svg">
   %SCRIPTS%
   %STYLES%
 </head>
