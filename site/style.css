@@ -34,7 +34,7 @@ hgroup p { display: flex; gap: 0.7rem; margin: 0; font-size: 0.9rem; color: #9db
 hgroup b { color: #cdeaf4 }
 
 main { position: relative }
-.board, canvas { position: absolute; inset: 0; width: 100%; height: 100%; touch-action: manipulation }
+.board, canvas { position: absolute; inset: 0; margin: 0; padding: 0; width: 100%; height: 100%; touch-action: manipulation }
 
 .game > footer {
   display: grid;

@@ -1,5 +1,6 @@
 // A game in which a bowhead whale cracks the sea ice by spelling, so that her calf can breathe.
 import widgets/dialog
+import widgets/tabs
 import widgets/tooltips
 import ./board { Board }
 import ./journey { Arrival, LegPicker }
@@ -23,7 +24,7 @@ view Page() {
       <Options/>
     </header>
     <main>
-      <Board key={voyage.leg}/>
+      <tabs.Panel id="legs" class="board"><Board key={voyage.leg}/></tabs.Panel>
       if voyage.game.has_arrived() and show.breakup is none {
         <Arrival/>
       } else {

@@ -1,17 +1,22 @@
-nav { grid-area: legs; position: relative; display: flex; justify-content: center; gap: 0.5rem }
+nav { grid-area: legs; justify-self: center }
+nav :global([role="tablist"]) { gap: 0.5rem; margin: 0; padding: 0; overflow: visible; border: 0; box-shadow: none }
 
-nav button {
+nav :global([role="tab"]) {
   position: relative;
-  display: grid;
-  justify-items: center;
-  gap: 0.15rem;
   width: 2.5rem;
+  height: auto;
+  margin: 0;
   padding: 0.1rem 0;
+  border: 0;
   border-radius: 0.5rem;
+  background: none;
+  box-shadow: none;
 }
 
+.stop { display: grid; justify-items: center; gap: 0.15rem; width: 100% }
+
 /* A dotted line joins each bead to the one before it. */
-nav button + button::before {
+nav :global([role="tab"] + [role="tab"])::before {
   content: "";
   position: absolute;
   top: 0.95rem;
@@ -32,9 +37,9 @@ nav button + button::before {
   font-weight: 700;
 }
 
-nav button:hover .bead { border-color: #cdeaf4 }
+.stop:hover .bead { border-color: #cdeaf4 }
 .crossed .bead { border-color: #14607f; background: #14607f; color: white }
-[aria-current="step"] .bead { border-color: #e9f4f8; background: #e9f4f8; color: var(--night) }
+.current .bead { border-color: #e9f4f8; background: #e9f4f8; color: var(--night) }
 
 .stars { display: flex; justify-content: center; font-size: 0.62rem; line-height: 0; color: #2a4a63 }
 .stars :global(svg) { width: 1em; height: 1em; fill: currentColor }

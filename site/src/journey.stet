@@ -1,26 +1,38 @@
 // The legs of the migration: the row that chooses one, and the card at the end of each.
 import icons { Icon }
+import widgets/tabs
 import ./rules/legs { Leg }
 import ./tools { Moves }
 import ./voyage
 
 pub view LegPicker() {
-  <nav aria-label="Legs of the migration">
-    for leg in Leg.all {
-      stars = voyage.book.stars(leg)
-      <button
-        class="plain"
-        class.crossed={stars > 0}
-        aria-current={if leg == voyage.leg { "step" } else { "false" }}
-        aria-label="{leg.title}, {stars.with_noun("star", "stars")}"
-        data-tip={leg.title}
-        on.click={voyage.go_to(leg)}
-      >
-        <span class="bead">"{leg.number()}"</span>
-        <Stars count={stars}/>
-      </button>
-    }
+  <nav>
+    <tabs.Tabs
+      id="legs"
+      aria-label="Legs of the migration"
+      items={Leg.all}
+      selected={voyage.leg}
+      on.select={voyage.go_to(value)}
+    >
+      view label(leg) { <Bead leg={leg}/> }
+    </tabs.Tabs>
   </nav>
+}
+
+view Bead(leg: Leg) {
+  live stars = voyage.book.stars(leg)
+
+  <span
+    class="stop"
+    class.crossed={@stars > 0}
+    class.current={leg == voyage.leg}
+    role="img"
+    aria-label="{leg.title}, {@stars.with_noun("star", "stars")}"
+    data-tip={leg.title}
+  >
+    <span class="bead">"{leg.number()}"</span>
+    <Stars count={@stars}/>
+  </span>
 }
 
 view Stars(count: Int) {
@@ -52,7 +64,7 @@ pub view Arrival() {
     }
     <div class="choices">
       if @leg.next() is some(next) {
-        <button class="primary" autofocus on.click={voyage.go_to(next)}>
+        <button class="primary" autofocus={voyage.has_just_arrived} on.click={voyage.go_to(next)}>
           "On to {next.title}"
         </button>
       }

@@ -70,3 +70,14 @@ test "undoing the last word while the whales swim brings no card" {
   wait(7s)
   expect card(tab) == [] and tab.texts(css(".log li")) == ["SEAS 19"]
 }
+
+test "the arrow keys go along the legs, and an old card doesn't take the focus from them" {
+  tab = open_game()
+  cross(tab, "seas reason")
+  tab.click("St. Lawrence Island, 0 stars")
+  tab.press("left")
+  expect card(tab)[0] == "Gulf of Anadyr is behind them"
+  tab.press("right")
+  tab.press("right")
+  expect tab.texts(css("hgroup b")) == ["Bering Strait"]
+}

@@ -25,6 +25,7 @@ pub live can_crack = @game.refusal(@word, @plan) is none
 
 // What to say while the field is empty, in place of the usual advice.
 var news: Advice? = none
+pub live has_just_arrived = @game.has_arrived() and @news is not none
 
 // The hint for the ice as it is now, once one has been asked for.
 var hint: Hint? = none
