@@ -36,6 +36,40 @@ test "starting over asks first" {
   expect log(tab) == [] and status_line(tab).ends_with("Try SEAS.")
 }
 
+// Crosses the first leg, and leaves one word cracked on the second and one on the third.
+fn play_three_legs(tab: BrowserTab) {
+  spell(tab, "seas")
+  spell(tab, "reason")
+  tab.click("St. Lawrence Island, 0 stars")
+  spell(tab, "boat")
+  tab.click("Bering Strait, 0 stars")
+  spell(tab, "slush")
+}
+
+fn words_on(tab: BrowserTab, leg: Str) -> List<Text> {
+  tab.click(leg)
+  tab.texts(css(".moves li")).map(move => "{move.cut(' ').0}")
+}
+
+test "taking back a leg's words leaves the other legs as they were" {
+  tab = open_game()
+  play_three_legs(tab)
+  for button in each(["Undo"][..], ["Start over", "Refreeze"][..]) { tab.click(button) }
+  tab.reload()
+  expect words_on(tab, "Gulf of Anadyr, 3 stars") == ["SEAS", "REASON"]
+  expect words_on(tab, "St. Lawrence Island, 0 stars") == ["BOAT"]
+  expect words_on(tab, "Bering Strait, 0 stars") == []
+}
+
+test "a tab that hasn't heard of another's progress doesn't save over it" {
+  tab = open_game()
+  progress = `{"leg":"anadyr","entries":{"bering":{"words":["SLUSH"],"best":120}}}`
+  tab.store(:local, "logbook", progress, is_heard: false)
+  if each(true, false) { spell(tab, "sea") } else { tab.click("Icy Cape, 0 stars") }
+  tab.reload()
+  expect words_on(tab, "Bering Strait, 3 stars") == ["SLUSH"]
+}
+
 test "a crossing outlasts a reload, and two tabs take turns at it" {
   tab = open_game()
   spell(tab, "sea")

@@ -27,6 +27,12 @@ pub fn Logbook.record(edit self, leg: Leg, played: [Text]) {
     @entry(leg).best is some(now) and now <= before
   }
 
+  claim @entry(leg).words == played
+
+  // No other leg's crossing or stars are touched, and the player stays on the same leg.
+  claim every other: Leg { other == leg or @entry(other) == (old self).entry(other) }
+  claim @leg == old @leg
+
   game = replay(leg, played).game
   edit entry = @entries.get_or_insert(leg.name, Entry {})
   entry.words = played

@@ -16,3 +16,14 @@ test "the best score is the least of the finished crossings" {
   expect book.entry(:anadyr) == Entry { best: 47 }
   expect book.stars(:anadyr) == 3 and book.stars(:bering) == 0
 }
+
+test "starting one leg over leaves the others' crossings and stars" {
+  var book = Logbook { leg: :bering }
+  book.record(:anadyr, ["SEAS", "REASON"])
+  book.record(:st_lawrence, ["BOAT"])
+  book.record(:bering, ["SLUSH"])
+  book.record(:bering, [])
+  expect book.entry(:anadyr) == Entry { words: ["SEAS", "REASON"], best: 49 }
+  expect book.entry(:st_lawrence) == Entry { words: ["BOAT"] }
+  expect book.entry(:bering) == Entry {} and book.leg == :bering
+}
