@@ -39,17 +39,17 @@ pub fn Game.new(chart: Chart, strength: Strength) -> Game {
 
 pub fn Game.has_arrived(self) -> Bool { @place == @chart.route.size - 1 }
 
-fn Game.whales(self) -> Node { @chart.route[@place] }
-
 // The weak spots that haven't drifted away.
 pub fn Game.spots(self) -> List<Spot> { @chart.spots.filter(spot => @sheet.has_ice_at(spot.node)) }
 
 // Works out what these letters would do, whether or not they make a word. It gives none if one of
 // them isn't on the ice.
 pub fn Game.plan(self, word: Str) -> Plan? {
-  claim (result is none) == (spelling.cheapest_stops(@sheet, @chart.spots, word, @whales()) is none)
+  // A tie is settled from where the whales are now.
+  spec whales = @chart.route[@place]
+  claim (result is none) == (spelling.cheapest_stops(@sheet, @chart.spots, word, whales) is none)
   claim if result is some(plan) {
-    spelling.cheapest_stops(@sheet, @chart.spots, word, @whales()) == plan.stops
+    spelling.cheapest_stops(@sheet, @chart.spots, word, whales) == plan.stops
       and plan.cost == spelling.cost(@sheet, plan.stops)
       and ice.has_drifted(@sheet.ground, plan.sheet.cracked, plan.sheet.ground)
       and every seam in 0..seam_count {
@@ -66,7 +66,7 @@ pub fn Game.plan(self, word: Str) -> Plan? {
       }
   }
 
-  stops = try spelling.cheapest_stops(@sheet, @chart.spots, word, @whales())
+  stops = try spelling.cheapest_stops(@sheet, @chart.spots, word, @chart.route[@place])
   seams = spelling.fresh_seams(@sheet, stops)
   var sheet = @sheet
   sheet.crack(seams)

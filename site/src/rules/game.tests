@@ -1,4 +1,5 @@
 import ./helpers { at, drawing_with, water_in }
+import ./legs { Leg }
 
 // The ice lies between x = 7 and x = 39, and the whales wait at x = 6, which is place 1. DEAD goes
 // round x = 16 and 18 for 12 breath, and TORT goes round x = 30 and 32 for the same.
@@ -47,4 +48,13 @@ test "each mistake is refused for its own reason" {
   expect game.play("DEAD") fails Refusal.nothing_new
   expect game.play("ADD") fails Refusal.nothing_new
   expect (game.breath, game.spent) == (28, 12)
+}
+
+test "a tie goes to the spots that are nearest to where the whales have got to" {
+  var game = Leg.anadyr.start()
+  game.play("SEAS")
+  southern: List<Node> = [at(20, 18), at(23, 15), at(40, 14), at(54, 14), at(55, 7)]
+  northern: List<Node> = [at(20, 18), at(23, 15), at(28, 4), at(54, 2), at(55, 7)]
+  expect spelling.cost(game.sheet, southern) == spelling.cost(game.sheet, northern)
+  expect game.plan("LATER")?.stops == southern
 }

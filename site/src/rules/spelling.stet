@@ -12,6 +12,11 @@ pub spec fn spells(sheet: Sheet, spots: [Spot], word: [u8], stops: [Node]) -> Bo
   }
 }
 
+// How far these stops are from the whales, all added up.
+pub spec fn remoteness(stops: [Node], whales: Node) -> Int {
+  stops.sum(stop => lattice.distance(stop, whales))
+}
+
 // The way to spell a word that takes least breath, or none if the ice lacks one of its letters. Of
 // ways that cost the same, it's the one that keeps nearest to the whales.
 //
@@ -22,6 +27,14 @@ pub fn cheapest_stops(sheet: Sheet, spots: [Spot], word: [u8], whales: Node) -> 
   claim every other: List<Node> {
     if spells(sheet, spots, word, other) {
       result is some(stops) and cost(sheet, stops) <= cost(sheet, other)
+    }
+  }
+
+  claim every other: List<Node> {
+    if result is some(stops)
+        and spells(sheet, spots, word, other)
+        and cost(sheet, other) == cost(sheet, stops) {
+      remoteness(stops, whales) <= remoteness(other, whales)
     }
   }
 
