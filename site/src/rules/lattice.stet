@@ -29,7 +29,44 @@ pub fn node_at(x: Int, y: Int) -> Node? {
   if is_node(x, y) { Node { x, y } } else { none }
 }
 
+// The picture above, as the claims use it. A cell has its tip on one row of nodes, and its two
+// other corners on the row above or below. A corner may be on the chart's edge.
+pub spec fn has_corner(cell: Cell, x: Int, y: Int) -> Bool {
+  (tip, base) = tip_and_base(cell)
+  (x == cell % columns and y == tip) or ((x - cell % columns).abs() == 1 and y == base)
+}
+
+pub spec fn tip_and_base(cell: Cell) -> (Int, Int) {
+  row = cell / columns
+  if (cell % columns + row) % 2 == 0 { (row, row + 1) } else { (row + 1, row) }
+}
+
+pub spec fn touches(cell: Cell, node: Node) -> Bool { has_corner(cell, node.x, node.y) }
+
+// Whether two cells have two corners in common, and so a whole side.
+pub spec fn share_a_side(a: Cell, b: Cell) -> Bool {
+  x = a % columns
+  (tip, base) = tip_and_base(a)
+  (at_tip, at_west, at_east) =
+    (has_corner(b, x, tip), has_corner(b, x - 1, base), has_corner(b, x + 1, base))
+  a != b and ((at_tip and at_west) or (at_tip and at_east) or (at_west and at_east))
+}
+
+// Whether this seam runs from one of these nodes to the other.
+pub spec fn joins(seam: Seam, from: Node, to: Node) -> Bool {
+  (a, b) = sides(seam)
+  from != to
+    and a != b
+    and neighbors(a).has(b)
+    and touches(a, from)
+    and touches(a, to)
+    and touches(b, from)
+    and touches(b, to)
+}
+
 pub fn Node.cells(self) -> [Cell; 6] {
+  claim every cell: Cell { result.has(cell) == touches(cell, self) }
+
   below = @y * columns + @x
   above = below - columns
   [above - 1, above, above + 1, below - 1, below, below + 1]
@@ -39,6 +76,10 @@ pub fn points_up(cell: Cell) -> Bool { cell % 2 == 0 }
 
 // The cells that share a seam with this one. A cell stands in for a neighbor that's off the chart.
 pub fn neighbors(cell: Cell) -> [Cell; 3] {
+  claim every other: Cell {
+    other == cell or result.has(other) == share_a_side(cell, other)
+  }
+
   column = cell % columns
   across = if points_up(cell) { cell + columns } else { cell - columns }
   [
@@ -50,6 +91,8 @@ pub fn neighbors(cell: Cell) -> [Cell; 3] {
 
 // The seam that two neighboring cells share.
 pub fn seam_between(a: Cell, b: Cell) -> Seam {
+  claim if a != b and neighbors(a).has(b) { sides(result) == (min(a, b), max(a, b)) }
+
   2 * min(a, b) + if (a - b).abs() == 1 { 0 } else { 1 }
 }
 
@@ -61,6 +104,10 @@ pub fn sides(seam: Seam) -> (Cell, Cell) {
 
 // The seam that joins two nodes which are one step apart.
 pub fn seam_along(a: Node, b: Node) -> Seam {
+  claim if distance(a, b) == 1 {
+    every seam: Seam { joins(seam, a, b) == (seam == result) }
+  }
+
   if a.y == b.y {
     2 * ((a.y - 1) * columns + (a.x + b.x) / 2) + 1
   } else {
@@ -72,6 +119,20 @@ pub fn seam_along(a: Node, b: Node) -> Seam {
 pub fn distance(a: Node, b: Node) -> Int {
   (across, down) = ((a.x - b.x).abs(), (a.y - b.y).abs())
   down + max(across - down, 0) / 2
+}
+
+// `line` shows that there's a way of that length, and this shows that none is shorter.
+pub proof fn no_way_is_shorter(from: Node, next: Node, to: Node) {
+  claim (distance(from, to) == 0) == (from == to) and distance(from, to) >= 0
+  claim (distance(from, next) == 1) == any seam: Seam { joins(seam, from, next) }
+  claim distance(from, to) <= distance(from, next) + distance(next, to)
+
+  prove if distance(from, next) == 1 { joins(seam_along(from, next), from, next) }
+}
+
+// So a word that retraces an old crack backward breaks nothing.
+pub proof fn the_way_back_is_the_same(from: Node, to: Node) {
+  claim line(to, from) == line(from, to).reversed()
 }
 
 // The nodes on the straightest way from one node to another, including both. The way back is over
