@@ -40,7 +40,13 @@ pub fn Game.new(chart: Chart, strength: Strength) -> Game {
 pub fn Game.has_arrived(self) -> Bool { @place == @chart.route.size - 1 }
 
 // The weak spots that haven't drifted away.
-pub fn Game.spots(self) -> List<Spot> { @chart.spots.filter(spot => @sheet.has_ice_at(spot.node)) }
+pub fn Game.spots(self) -> List<Spot> {
+  claim every spot: Spot {
+    result.has(spot) == (@chart.spots.has(spot) and @sheet.has_ice_at(spot.node))
+  }
+
+  @chart.spots.filter(spot => @sheet.has_ice_at(spot.node))
+}
 
 // Works out what these letters would do, whether or not they make a word. It gives none if one of
 // them isn't on the ice.

@@ -50,6 +50,22 @@ test "each mistake is refused for its own reason" {
   expect (game.breath, game.spent) == (28, 12)
 }
 
+test "a weak spot beside rock goes with the last of its ice" {
+  // The rock at (20, 4) takes two of the cells round T. DEAD cuts off the other four.
+  drawing = drawing_with([
+    ('#', 20, 4), ('T', 21, 5),
+    ('D', 19, 5), ('E', 22, 4), ('A', 22, 8),
+  ])
+  var game =
+    Game(chart.parse(drawing) else panic("the drawing is sound"), Strength { lungs: 60, reach: 7 })
+  expect game.spots().has(Spot { letter: 'T', node: at(21, 5) }) and game.plan("TEA") is not none
+  game.play("DEAD")
+  expect at(21, 5).cells().map(cell => game.sheet.ground[cell])
+    == [:land, :land, :water, :water, :water, :water]
+  expect game.spots().map(spot => spot.letter) == ['E', 'D', 'A']
+  expect game.play("TEA") fails Refusal.missing_letter
+}
+
 test "a tie goes to the spots that are nearest to where the whales have got to" {
   var game = Leg.anadyr.start()
   game.play("SEAS")

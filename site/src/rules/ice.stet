@@ -1,5 +1,5 @@
 // The ice, the cracks in it, and the rule for what drifts away.
-import ./lattice { Cell, Node, Seam, cell_count, neighbors, seam_between, seam_count }
+import ./lattice { Cell, Node, Seam, cell_count, neighbors, seam_between, seam_count, touches }
 
 part proofs/ice
 
@@ -49,6 +49,9 @@ pub type Sheet { pub readonly ground: Grounds, pub readonly cracked: Cracks }
 
 // Ice that the chart leaves adrift has gone before the whales come.
 pub fn Sheet.new(ground: Grounds) -> Sheet {
+  claim every seam in 0..seam_count { not result.cracked[seam] }
+  claim has_drifted(ground, result.cracked, result.ground)
+
   cracked: Cracks = List.filled(seam_count, false)
   Sheet { ground: drift(ground, cracked), cracked }
 }
@@ -56,6 +59,9 @@ pub fn Sheet.new(ground: Grounds) -> Sheet {
 // Whether there's anything left to crack along this seam. There isn't in an old crack, beside open
 // water or through rock.
 pub fn Sheet.is_whole(self, seam: Seam) -> Bool {
+  spec beside = [@ground[lattice.sides(seam).0], @ground[lattice.sides(seam).1]]
+  claim result == (not @cracked[seam] and beside.has(:ice) and not beside.has(:water))
+
   (a, b) = lattice.sides(seam)
   not @cracked[seam] and match (@ground[a], @ground[b]) {
     (:ice, :ice) | (:ice, :land) | (:land, :ice) => true
@@ -64,10 +70,17 @@ pub fn Sheet.is_whole(self, seam: Seam) -> Bool {
 }
 
 pub fn Sheet.has_ice_at(self, node: Node) -> Bool {
+  // Rock doesn't count, so a weak spot on the shore goes with the last of its ice too.
+  claim result == any cell: Cell { touches(cell, node) and @ground[cell] == :ice }
+
   node.cells().any(cell => @ground[cell] == :ice)
 }
 
 pub fn Sheet.is_clear_at(self, node: Node) -> Bool {
+  claim result == every cell: Cell {
+    if touches(cell, node) { @ground[cell] == :water }
+  }
+
   node.cells().all(cell => @ground[cell] == :water)
 }
 

@@ -57,3 +57,9 @@ test "only unbroken ice is left to crack" {
   expect not sheet.is_whole(seams_through([at(20, 10), at(22, 10)])[0])
   expect not sheet.is_whole(seam_between(3, 4))
 }
+
+test "rock is no place to breathe" {
+  var ground = channel()
+  for cell in at(21, 1).cells()[3..] { ground[cell] = :water }
+  expect not Sheet(ground).is_clear_at(at(21, 1))
+}
