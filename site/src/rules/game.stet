@@ -64,6 +64,9 @@ pub fn Game.plan(self, word: Str) -> Plan? {
       }
   }
 
+  // Nobody is charged for this crack again.
+  claim if result is some(plan) { spelling.fresh_seams(plan.sheet, plan.stops).is_empty() }
+
   claim if result is some(plan) {
     plan.place >= @place
       and is_safe(plan.sheet, @chart.route, @strength.reach, 0, plan.place)

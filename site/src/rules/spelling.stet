@@ -1,6 +1,6 @@
 // Where a word's crack runs, and how much breath it takes.
 import ./ice { Sheet }
-import ./lattice { Node, Seam, line, seam_along }
+import ./lattice { Node, Seam, joins, line, seam_along }
 
 // A weak spot in the ice. Its letter is a capital.
 pub data Spot { letter: u8, node: Node }
@@ -66,13 +66,28 @@ fn spellings(sheet: Sheet, spots: [Spot], word: [u8]) -> List<List<Node>> {
 }
 
 // A crack takes one breath for each seam that it breaks.
-pub fn cost(sheet: Sheet, stops: [Node]) -> Size { fresh_seams(sheet, stops).size }
+pub fn cost(sheet: Sheet, stops: [Node]) -> Size {
+  claim result == range_list(0, lattice.seam_count)
+    .count(seam => sheet.is_whole(seam) and runs_along(trail(stops), seam))
+
+  fresh = fresh_seams(sheet, stops)
+
+  // Neither list has a seam twice, and each has all of the other's, so they're the same size.
+  spec broken = range_list(0, lattice.seam_count)
+    .filter(seam => sheet.is_whole(seam) and runs_along(trail(stops), seam))
+  proof pigeonhole(fresh, seam => Int(seam), broken)
+  proof pigeonhole(broken, seam => seam, fresh.map(seam => Int(seam)))
+  fresh.size
+}
 
 // The seams that a crack through these stops would break, with none of them listed twice.
 pub fn fresh_seams(sheet: Sheet, stops: [Node]) -> List<Seam> {
   claim every seam: Seam {
-    result.has(seam) == (sheet.is_whole(seam) and seams_on(trail(stops)).has(seam))
+    result.has(seam) == (sheet.is_whole(seam) and runs_along(trail(stops), seam))
   }
+
+  // No word takes more breath than the distance that it covers.
+  claim result.size <= span(stops)
 
   // Nobody pays for an old crack, or for the same new one twice.
   claim every seam in result { not sheet.cracked[seam] }
@@ -91,8 +106,14 @@ pub fn fresh_seams(sheet: Sheet, stops: [Node]) -> List<Seam> {
 // Every node that a crack passes, in order, as it runs straight from each stop to the next.
 pub fn trail(stops: [Node]) -> List<Node> {
   claim every i in 1..result.size { lattice.distance(result[i - 1], result[i]) == 1 }
+  claim result.size == if stops.size > 0 { 1 + span(stops) } else { 0 }
+
+  // It comes to each stop in turn, as soon as it can have got there from the one before.
+  claim every i in 0..stops.size { result[span(stops[..i + 1])] == stops[i] }
   claim every stop in stops { result.has(stop) }
-  claim if stops.size > 0 { result.size == 1 + span(stops) }
+
+  // Between two stops it always takes the same line, so a later word can follow it for nothing.
+  claim result == lines_through(stops)
 
   first = stops.first() else return []
   var nodes: List<Node> = [first]
@@ -105,6 +126,12 @@ pub fn trail(stops: [Node]) -> List<Node> {
   nodes
 }
 
+pub spec fn lines_through(stops: [Node]) -> [Node] {
+  if stops.size < 2 { return stops }
+  last = stops.size - 1
+  lines_through(stops[..last]) + line(stops[last - 1], stops[last])[1..]
+}
+
 // The distance from the first stop to the last, by way of the others.
 pub spec fn span(stops: [Node]) -> Int {
   if stops.size < 2 { return 0 }
@@ -112,6 +139,15 @@ pub spec fn span(stops: [Node]) -> Int {
   span(stops[..last]) + lattice.distance(stops[last - 1], stops[last])
 }
 
-pub fn seams_on(nodes: [Node]) -> List<Seam> {
+// Whether a crack that passes these nodes runs along this seam.
+pub spec fn runs_along(nodes: [Node], seam: Seam) -> Bool {
+  any i in 1..nodes.size { joins(seam, nodes[i - 1], nodes[i]) }
+}
+
+fn seams_on(nodes: [Node]) -> List<Seam> {
+  proved require every i in 1..nodes.size { lattice.distance(nodes[i - 1], nodes[i]) == 1 }
+  claim result.size == max(nodes.size - 1, 0)
+  claim every seam: Seam { result.has(seam) == runs_along(nodes, seam) }
+
   List.filled_by(max(nodes.size - 1, 0), i => seam_along(nodes[i], nodes[i + 1]))
 }

@@ -8,6 +8,12 @@ test "a crack costs the distance that it covers" {
   expect cost(Sheet(channel()), [at(10, 4), at(20, 4), at(20, 10)]) == 5 + 6
 }
 
+test "a crack takes its stops in the word's order, even if it passes a later one on the way" {
+  stops = [at(10, 4), at(16, 4), at(12, 4), at(12, 4), at(13, 5)]
+  expect trail(stops).map(node => node.x) == [10, 12, 14, 16, 14, 12, 13]
+  expect trail([]) == [] and trail([at(10, 4)]) == [at(10, 4)]
+}
+
 test "a stretch is paid for once, whether an earlier word cracked it or this one did" {
   var sheet = Sheet(channel())
   expect cost(sheet, [at(10, 4), at(25, 9), at(10, 4)]) == 10
