@@ -10,6 +10,9 @@ pub type Chart {
 }
   // The whales start in open water.
   claim @route.size > 0 and @sheet.is_clear_at(@route[0])
+  // The route's dots are a step apart, so the calf's reach in dots is a distance.
+  claim every i in 1..@route.size { lattice.distance(@route[i - 1], @route[i]) == 1 }
+  claim every seam in 0..lattice.seam_count { not @sheet.cracked[seam] }
 
 // Reads a drawing that has a character for each node, or gives none if the route doesn't begin in
 // open water.

@@ -29,15 +29,28 @@ pub type Game {
 }
   // The calf is always in open water, and has never been further from air than she can swim.
   claim is_safe(@sheet, @chart.route, @strength.reach, 0, @place)
+  // The whales never wait where they could go on.
+  claim every further in @place + 1..@chart.route.size {
+    not is_safe(@sheet, @chart.route, @strength.reach, 0, further)
+  }
   // The mother never spends breath that she doesn't have.
   claim 0 <= @breath <= @strength.lungs
+  // Whatever is gone from her lungs is counted in the score.
+  claim @spent >= @strength.lungs - @breath
 
 pub fn Game.new(chart: Chart, strength: Strength) -> Game {
+  claim result.chart == chart and result.strength == strength and result.sheet == chart.sheet
+  claim result.breath == strength.lungs and result.spent == 0
+
   place = migration.furthest(chart.sheet, chart.route, strength.reach, 0)
   Game { chart, strength, sheet: chart.sheet, place, breath: strength.lungs, spent: 0 }
 }
 
-pub fn Game.has_arrived(self) -> Bool { @place == @chart.route.size - 1 }
+pub fn Game.has_arrived(self) -> Bool {
+  claim result == is_safe(@sheet, @chart.route, @strength.reach, 0, @chart.route.size - 1)
+
+  @place == @chart.route.size - 1
+}
 
 // The weak spots that haven't drifted away.
 pub fn Game.spots(self) -> List<Spot> {

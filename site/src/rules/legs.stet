@@ -35,6 +35,10 @@ table drawing(leg: Leg) -> Str {
 }
 
 pub fn Leg.start(self) -> Game {
+  claim chart.parse(drawing(self)) == result.chart and result.sheet == result.chart.sheet
+  claim result.strength == Strength { lungs: @lungs, reach: @reach }
+  claim result.breath == @lungs and result.spent == 0
+
   charted = chart.parse(drawing(self)) else panic("every leg starts in open water")
   Game(charted, Strength { lungs: @lungs, reach: @reach })
 }
@@ -47,5 +51,9 @@ pub fn Leg.next(self) -> Leg? { Leg.all.get(Int(self) + 1) }
 pub fn Leg.fair(self) -> Int { @par * 3 / 2 }
 
 pub fn Leg.stars(self, spent: Int) -> Int {
+  claim 1 <= result <= 3
+  claim (result == 3) == (spent <= @par)
+  claim (result >= 2) == (2 * spent <= 3 * @par)
+
   if spent <= @par { 3 } else if spent <= @fair() { 2 } else { 1 }
 }
