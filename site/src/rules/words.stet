@@ -15,6 +15,13 @@ pub fn is_word(word: Str) -> Bool {
 // What's left of some typing that could be part of a word, in capitals.
 pub fn tidy(typed: Str) -> Text {
   claim result.size <= longest and every letter in result.bytes { letter is 'A'..='Z' }
+  spec letters = typed.upper_ascii().bytes.filter(letter => letter is 'A'..='Z')
+  claim result.bytes == letters[..min(letters.size, longest)]
+
+  // So a word that has been played reads back from the logbook as itself.
+  claim if typed.size <= longest and typed.bytes.all(letter => letter is 'A'..='Z') {
+    result == typed
+  }
 
   var word = ""
   for letter in typed.upper_ascii().bytes {
