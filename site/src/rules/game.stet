@@ -137,3 +137,11 @@ pub fn Game.play(edit self, word: Str) {
   @place = plan.place
   @sheet = plan.sheet
 }
+
+// The game as this word would leave it, or none if the word is refused. A claim can't call `play`,
+// which edits its game, so it calls this.
+pub fn Game.after(self, word: Str) -> Game? {
+  var next = copy self
+  next.play(word) catch _ { return none }
+  next
+}

@@ -5,6 +5,8 @@ import ./game { Game }
 import ./legs { Leg }
 import ./words
 
+part proofs/logbook
+
 // `best` is the least breath that a finished crossing has taken.
 pub data Entry { words: List<Text> = [], best: Int? = none }
 pub Entry is Json
@@ -18,13 +20,28 @@ pub data Crossing { game: Game, moves: List<Move> }
 
 pub fn Logbook.entry(self, leg: Leg) -> Entry { @entries.get(leg.name) else Entry {} }
 
-pub fn Logbook.stars(self, leg: Leg) -> Int { @entry(leg).best.map(best => leg.stars(best)) else 0 }
+pub fn Logbook.stars(self, leg: Leg) -> Int {
+  claim if @entry(leg).best is some(best) { result == leg.stars(best) } else { result == 0 }
+
+  @entry(leg).best.map(best => leg.stars(best)) else 0
+}
 
 // Makes these words the leg's crossing.
 pub fn Logbook.record(edit self, leg: Leg, played: [Text]) {
   // Undoing a word or starting over never loses a best score.
   claim if (old self).entry(leg).best is some(before) {
     @entry(leg).best is some(now) and now <= before
+  }
+
+  claim @stars(leg) >= (old self).stars(leg)
+
+  // Only a finished crossing sets a best score, which is then the least that one has taken.
+  spec crossed = replay(leg, played).game
+  spec was = (old self).entry(leg).best
+  claim if crossed.has_arrived() {
+    @entry(leg).best == min(crossed.spent, was else crossed.spent)
+  } else {
+    @entry(leg).best == was
   }
 
   claim @entry(leg).words == played
@@ -39,15 +56,92 @@ pub fn Logbook.record(edit self, leg: Leg, played: [Text]) {
   if game.has_arrived() { entry.best = min(game.spent, entry.best else game.spent) }
 }
 
+// The game that comes of playing these words in turn, or none if one of them is refused.
+pub spec fn played_out(start: Game, played: [Text]) -> Game? {
+  last = played.last() else return start
+  before = try played_out(start, played[..played.size - 1])
+  before.after(last)
+}
+
+pub spec fn words_of(moves: [Move]) -> [Text] { moves.map(move => move.word) }
+
+// Whether this crossing is what comes of playing these words, up to the first that's refused.
+pub spec fn is_replay(start: Game, played: [Text], crossing: Crossing) -> Bool {
+  kept = words_of(crossing.moves)
+  kept.size <= played.size
+    and (every i, word in kept { word == words.tidy(played[i]) })
+    and (kept.size == played.size or crossing.game.after(words.tidy(played[kept.size])) is none)
+    and played_out(start, kept) == crossing.game
+    and lists_costs(start, crossing.moves)
+}
+
+// Whether each move is listed with the breath that it took.
+pub spec fn lists_costs(start: Game, moves: [Move]) -> Bool {
+  every i, move in moves {
+    played_out(start, words_of(moves)[..i]) is some(game)
+      and game.plan(move.word) is some(plan)
+      and plan.cost == move.cost
+  }
+}
+
 // This stops at a word that's refused, which one from another version of the page might be.
 pub fn replay(leg: Leg, played: [Text]) -> Crossing {
+  claim is_replay(leg.start(), played, result)
+  claim result.game.spent == result.moves.sum(move => move.cost)
+
   var game = leg.start(), moves = List<Move>()
   for saved in played {
+    invariant played_out(leg.start(), words_of(moves)) == game
+    invariant game.spent == moves.sum(move => move.cost)
+    invariant lists_costs(leg.start(), moves)
+
     word = words.tidy(saved)
     spent_before = game.spent
+    spec earlier = words_of(moves)
     game.play(word) catch _ { break }
     moves.push(Move { word, cost: game.spent - spent_before })
+    prove every i in 0..moves.size { words_of(moves)[..i] == earlier[..i] }
   }
 
   Crossing { game, moves }
+}
+
+// Saving a crossing's first few words puts the game back just as it was after those. With all of
+// them that's a reload, with all but the last it's Undo, and with none it's Start over.
+pub proof fn goes_back_exactly(
+  start: Game,
+  played: [Text],
+  before: Crossing,
+  count: Size,
+  now: Crossing,
+) {
+  require is_replay(start, played, before) and count <= before.moves.size
+  require is_replay(start, words_of(before.moves)[..count], now)
+  claim played_out(start, words_of(before.moves)[..count]) == now.game
+  claim now.moves == before.moves[..count]
+
+  replays_in_full(start, words_of(before.moves)[..count], now)
+  prove every i in 0..count { words_of(now.moves)[..i] == words_of(before.moves)[..i] }
+  prove every i in 0..count { now.moves[i].word == before.moves[i].word }
+  prove every i in 0..count { now.moves[i].cost == before.moves[i].cost }
+}
+
+// The page cracks a word by saving it after the others, which is the same as playing it.
+pub proof fn goes_on_exactly(
+  start: Game,
+  played: [Text],
+  before: Crossing,
+  word: Text,
+  now: Crossing,
+) {
+  require is_replay(start, played, before)
+  require word == words.tidy(word) and before.game.after(word) is not none
+  require is_replay(start, words_of(before.moves) + [word], now)
+  claim before.game.after(word) == now.game
+  claim words_of(now.moves) == words_of(before.moves) + [word]
+
+  spec saved = words_of(before.moves) + [word]
+  prove saved[..saved.size - 1] == words_of(before.moves)
+  prove every n in 0..saved.size { saved[..n] == words_of(before.moves)[..n] }
+  replays_in_full(start, saved, now)
 }

@@ -27,3 +27,22 @@ test "starting one leg over leaves the others' crossings and stars" {
   expect book.entry(:st_lawrence) == Entry { words: ["BOAT"] }
   expect book.entry(:bering) == Entry {} and book.leg == :bering
 }
+
+test "a replay of each word so far gives the game that was being played" {
+  played: List<Text> = ["BATH", "TILT", "POND", "DEAD", "POKE"]
+  var game = Leg.icy_cape.start()
+  for i, word in played {
+    expect replay(:icy_cape, played[..i]).game == game
+    game.play(word)
+  }
+
+  // Nothing is played after the whales have arrived.
+  crossing = replay(:icy_cape, played + ["BATH"])
+  expect crossing.game == game and game.has_arrived() and crossing.moves.size == 5
+}
+
+test "a replay doesn't go on past a word that's refused" {
+  var book = Logbook {}
+  book.record(:anadyr, ["SEAS", "QQQ", "REASON"])
+  expect book.entry(:anadyr).best is none
+}

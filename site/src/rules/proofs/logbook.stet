@@ -1,0 +1,13 @@
+part of logbook
+
+// A replay drops none of the words that can be played in turn.
+proof fn replays_in_full(start: Game, saved: [Text], crossing: Crossing) {
+  require is_replay(start, saved, crossing)
+  require every word in saved { words.tidy(word) == word }
+  require every n in 0..=saved.size { played_out(start, saved[..n]) is not none }
+  claim words_of(crossing.moves) == saved
+
+  spec kept = words_of(crossing.moves)
+  prove kept == saved[..kept.size]
+  prove if kept.size < saved.size { played_out(start, saved[..kept.size + 1]) is not none }
+}
