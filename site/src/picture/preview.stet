@@ -8,9 +8,11 @@ import ./paths
 import ./shapes { Outline, position }
 import ./vector { Vector }
 
+// A spot that the word uses, and its place in the word.
+data Stop { center: Vector, letter: Text, number: Int }
+
 pub type Preview {
-  word: Text,
-  stops: List<Vector>,
+  stops: List<Stop>,
   trail: List<Vector>,
   fresh_seams: List<List<Vector>>,
   slabs: List<Outline>,
@@ -22,8 +24,11 @@ pub type Preview {
 pub fn Preview.new(game: Game, word: Str, plan: Plan, can_crack: Bool) -> Preview {
   route = shapes.route_points(game.chart.route)
   Preview {
-    word,
-    stops: plan.stops.map(position),
+    stops: List.filled_by(plan.stops.size, i => Stop {
+      center: position(plan.stops[i]),
+      letter: word[i..i + 1],
+      number: i + 1,
+    }),
     trail: shapes.crack_points(spelling.trail(plan.stops)),
     fresh_seams: spelling.fresh_seams(game.sheet, plan.stops).map(shapes.seam_points),
     slabs: shapes.slabs(game.sheet, plan.sheet).map(slab => shapes.outline(slab)),
@@ -59,17 +64,17 @@ pub fn Preview.draw_stops(self, brush: Brush, seconds: F64) {
   }
 
   radius = marks.spot_radius(brush)
-  for i, stop in @stops {
-    brush.disc(stop, radius * 1.12, "#ffffff")
-    brush.disc(stop, radius * 1.02, @color())
-    brush.write(@word[i..i + 1], stop, radius * 1.2, "#ffffff")
+  for stop in @stops {
+    brush.disc(stop.center, radius * 1.12, "#ffffff")
+    brush.disc(stop.center, radius * 1.02, @color())
+    brush.write(stop.letter, stop.center, radius * 1.2, "#ffffff")
   }
 
   for i, stop in @stops {
-    earlier_visits = @stops[..i].count(other => other == stop)
+    earlier_visits = @stops[..i].count(other => other.center == stop.center)
     angle = -0.9 + 0.85 * F64(earlier_visits) - brush.camera.angle()
-    badge = stop + vector.heading(angle) * radius * 1.3
+    badge = stop.center + vector.heading(angle) * radius * 1.3
     brush.disc(badge, radius * 0.5, marks.ink)
-    brush.write("{i + 1}", badge, radius * 0.7, "#ffffff")
+    brush.write("{stop.number}", badge, radius * 0.7, "#ffffff")
   }
 }

@@ -1,6 +1,7 @@
 // These read the canvas back, a pixel at a time.
 import test_tabs { BrowserTab, TestColor, css, wait }
 import ../helpers { open_game, pixel_of, spell }
+import ../rules/helpers as rules_helpers { at }
 import ../rules/lattice { Node }
 import ../rules/legs { Leg }
 import ./vector { Vector }
@@ -68,6 +69,103 @@ test "the preview lights the spots that the word would use, and not their twins"
   })
 
   expect lit.map(spot => (spot.node.x, spot.node.y)) == [(22, 8), (31, 11), (23, 15)]
+}
+
+// With reduced motion, the preview's dots stand still and each word lands at once.
+fn open_still_game() -> BrowserTab {
+  tab = open_game()
+  tab.set_reduced_motion(true)
+  tab
+}
+
+fn preview(tab: BrowserTab, word: Str) {
+  tab.type("Word", word)
+  wait(400ms)
+}
+
+// The percentage of the crack between two spots that's in the preview's orange or white. Ice, water
+// and old cracks are all bluer than those. It leaves out what the spots and the route may cover.
+fn percent_marked(tab: BrowserTab, from: Node, to: Node) -> Int {
+  charted = Leg.anadyr.start().chart
+  covers =
+    shapes.route_points(charted.route) + charted.spots.map(spot => shapes.position(spot.node))
+  crack = shapes.crack_points(lattice.line(from, to))
+  points = List
+    .filled_by(5 * (crack.size - 1), i => vector.along(crack, F64(i) / 5.0))
+    .filter(point => covers.all(cover => (cover - point).length() > 1.1))
+  expect points.size >= 10
+  100 * points.map(point => color_near(tab, point)).count(color => color.r >= color.b) / points.size
+}
+
+test "the preview draws what's paid for as a solid line, and only dots what's free" {
+  set_time_limit(120s)
+  tab = open_still_game()
+  spell(tab, "sea")
+  (s, e, a) = (at(22, 8), at(31, 11), at(23, 15))
+  wait(400ms)
+  expect percent_marked(tab, s, e) == 0 and percent_marked(tab, a, s) == 0
+  preview(tab, "seas")
+  expect percent_marked(tab, a, s) == 100
+  expect 15 < percent_marked(tab, s, e) < 70
+}
+
+// Which pixels are light, in a square that's `half` a step each way from its middle.
+fn glyph_at(tab: BrowserTab, middle: Vector, half: F64) -> List<Bool> {
+  List.filled_by(36, i => {
+    offset = Vector { x: F64(i % 6) - 2.5, y: F64(i / 6) - 2.5 } * (half / 2.5)
+    color_near(tab, middle + offset).g > 170
+  })
+}
+
+// The number on a spot's first or second badge, which are at about one and three o'clock.
+fn number_on(tab: BrowserTab, spot: Node, visit: Int) -> List<Bool> {
+  offset = if visit == 1 { Vector { x: 0.45, y: -0.57 } } else { Vector { x: 0.73, y: -0.04 } }
+  glyph_at(tab, shapes.position(spot) + offset, 0.13)
+}
+
+// A test can't read a digit in whatever font the browser has, but it can tell whether two are
+// alike.
+test "a stop's number is its place in the word, whatever comes after it" {
+  set_time_limit(120s)
+  tab = open_still_game()
+  s = at(22, 8)
+  preview(tab, "s")
+  one = number_on(tab, s, visit: 1)
+  expect one.has(true) and one.has(false)
+  preview(tab, "as")
+  two = number_on(tab, s, visit: 1)
+  expect two != one
+  preview(tab, "ash")
+  expect number_on(tab, s, visit: 1) == two
+  preview(tab, "seas")
+  four = number_on(tab, s, visit: 2)
+  expect number_on(tab, s, visit: 1) == one
+  preview(tab, "seals")
+  expect number_on(tab, s, visit: 1) == one and number_on(tab, s, visit: 2) != four
+}
+
+test "a lit spot shows its own letter, wherever it comes in the word" {
+  tab = open_still_game()
+  s = shapes.position(at(22, 8))
+  preview(tab, "sea")
+  letter = glyph_at(tab, s, 0.2)
+  expect letter.has(true) and letter.has(false)
+  preview(tab, "ash")
+  expect glyph_at(tab, s, 0.2) == letter
+}
+
+test "only a word that can be cracked is orange, and rings the dot that the whales would reach" {
+  tab = open_still_game()
+  dot = shapes.route_points(Leg.anadyr.start().chart.route)[9]
+  rim = shapes.position(at(22, 8)) - Vector { x: 0.46 }
+  for (word, can_crack, moves_them) in [
+    ("seas", true, true), ("sea", true, false), ("saes", false, false),
+  ] {
+    preview(tab, word)
+    ring = color_near(tab, dot - Vector { x: 0.45 })
+    expect (look_of(color_near(tab, rim)) == :orange) == can_crack
+    expect (ring.g > ring.r + 60 and ring.g > ring.b + 20) == moves_them
+  }
 }
 
 test "the gold dots are the eight ahead of the calf" {
