@@ -28,9 +28,11 @@ pub view Tools() {
 }
 
 fn ask_to_start_over() {
+  // Another tab may go to a different leg while the question is open.
+  leg = voyage.leg
   detail = "Its ice freezes back, and your best score is kept."
   if await dialog.confirm("Start this leg over?", detail: detail, accept: "Refreeze") {
-    voyage.start_over()
+    voyage.start_over(leg)
   }
 }
 

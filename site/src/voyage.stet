@@ -49,7 +49,7 @@ pub fn crack() -> Bool {
   if not @can_crack { return false }
   before = @game
   stops = @plan?.stops else panic("a word that can be cracked has a plan")
-  record(@moves.map(move => move.word) + [@word])
+  record(@leg, @moves.map(move => move.word) + [@word])
   @typed = ""
   @news = advice.on_cracking(before, @game)
   show.begin(before, @game, stops)
@@ -71,12 +71,12 @@ pub action give_clue() {
 
 pub fn undo() {
   last = @moves.last() else return
-  record(@moves[..@moves.size - 1].map(move => move.word))
+  record(@leg, @moves[..@moves.size - 1].map(move => move.word))
   @news = Advice { text: "{last.word} is taken back." }
 }
 
-pub fn start_over() {
-  record([])
+pub fn start_over(chosen: Leg) {
+  record(chosen, [])
   @typed = ""
 }
 
@@ -87,9 +87,8 @@ pub fn go_to(next: Leg) {
   forget_last_word()
 }
 
-fn record(all_words: [Text]) {
-  current = @leg
-  @saved.change(it => it.record(current, all_words))
+fn record(chosen: Leg, all_words: [Text]) {
+  @saved.change(it => it.record(chosen, all_words))
   forget_last_word()
 }
 

@@ -36,6 +36,23 @@ test "starting over asks first" {
   expect log(tab) == [] and status_line(tab).ends_with("Try SEAS.")
 }
 
+test "a yes to starting one leg over doesn't wipe another that a second tab has gone to" {
+  set_time_limit(120s)
+  tab = open_game()
+  tab.click("Bering Strait, 0 stars")
+  spell(tab, "slush")
+  tab.click("Gulf of Anadyr, 0 stars")
+  spell(tab, "sea")
+  tab.click("Start over")
+
+  other = open_game()
+  other.click("Bering Strait, 0 stars")
+  wait(200ms)
+  tab.click("Refreeze")
+  expect words_on(tab, "Bering Strait, 0 stars") == ["SLUSH"]
+  expect words_on(tab, "Gulf of Anadyr, 0 stars") == []
+}
+
 // Crosses the first leg, and leaves one word cracked on the second and one on the third.
 fn play_three_legs(tab: BrowserTab) {
   spell(tab, "seas")
@@ -52,6 +69,7 @@ fn words_on(tab: BrowserTab, leg: Str) -> List<Text> {
 }
 
 test "taking back a leg's words leaves the other legs as they were" {
+  set_time_limit(120s)
   tab = open_game()
   play_three_legs(tab)
   for button in each(["Undo"][..], ["Start over", "Refreeze"][..]) { tab.click(button) }
