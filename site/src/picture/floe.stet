@@ -35,7 +35,9 @@ pub fn Floe.new(cells: [Cell], before: Game, after: Game) -> Floe {
     travel: course + scatter(cells[0], 1),
     spin: (noise(cells[0], 2) - 0.5) * 5.0 / F64(cells.size).sqrt(),
     spots: before.chart.spots.filter(spot => {
-      cells.has(spot.node.cells()[0]) and not after.sheet.has_ice_at(spot.node)
+      // A spot may have had water or rock on some sides, and ice from more than one slab.
+      first_ice = spot.node.cells().first_where(cell => before.sheet.ground[cell] == :ice)
+      first_ice is some(cell) and cells.has(cell) and not after.sheet.has_ice_at(spot.node)
     }),
   }
 }
