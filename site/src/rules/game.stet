@@ -98,6 +98,18 @@ pub fn Game.plan(self, word: Str) -> Plan? {
 
 // Why this word can't be played, given its plan, or none if it can.
 pub fn Game.refusal(self, word: Str, plan: Plan?) -> Refusal? {
+  // The page asks this before it offers a word, and the reason that it gives is a true one.
+  spec takes = plan?.cost else 0
+  claim match result {
+    none => not @has_arrived() and word.size >= 3 and words.is_word(word) and 0 < takes <= @breath
+    some(:arrived) => @has_arrived()
+    some(:missing_letter) => plan is none
+    some(:too_short) => word.size < 3
+    some(:not_a_word) => not words.is_word(word)
+    some(:nothing_new) => plan is not none and takes == 0
+    some(:out_of_breath) => takes > @breath
+  }
+
   if @has_arrived() { return :arrived }
   cost = plan?.cost else return :missing_letter
   if word.size < words.shortest { return :too_short }

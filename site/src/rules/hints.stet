@@ -15,11 +15,25 @@ pub fn find(game: Game) -> Hint? {
   // A hint can always be played, and does what it says.
   claim if result is some(hint) { is_sound(game, hint) }
 
+  // The page only says that no everyday word moves the whales on if that's so.
+  claim if result is none {
+    every word in familiar.upper_ascii().words() { not moves_them(game, word) }
+  }
+
+  best_of(game, familiar.upper_ascii().words().list())
+}
+
+fn best_of(game: Game, candidates: [Str]) -> Hint? {
+  claim if result is some(hint) { is_sound(game, hint) }
+  claim if result is none {
+    every word in candidates { not moves_them(game, word) }
+  }
+
   var best: Hint? = none
-  for word in familiar.upper_ascii().words() {
+  for word in candidates {
     plan = game.plan(word) else continue
     hint = Hint { word, dots: plan.place - game.place, cost: plan.cost }
-    is_better = hint.dots > 0 and worth(hint) > (best.map(worth) else 0.0)
+    is_better = hint.dots > 0 and (best.map(other => worth(hint) > worth(other)) else true)
     if is_better and game.refusal(word, plan) is none { best = hint }
   }
 
@@ -32,6 +46,10 @@ spec fn is_sound(game: Game, hint: Hint) -> Bool {
     and plan.cost == hint.cost
     and plan.place == game.place + hint.dots
     and hint.dots > 0
+}
+
+spec fn moves_them(game: Game, word: Str) -> Bool {
+  game.plan(word) is some(plan) and game.refusal(word, plan) is none and plan.place > game.place
 }
 
 fn worth(hint: Hint) -> F64 { F64(hint.dots) / F64(hint.cost + breath_per_turn) }
