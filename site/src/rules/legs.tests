@@ -1,3 +1,4 @@
+import ./ice { Ground }
 import ./lattice
 
 table solution(leg: Leg) -> Str {
@@ -38,6 +39,33 @@ test "each chart has its spots on ice and apart, and its route clear of land" {
       expect node.cells().all(cell => charted.sheet.ground[cell] != :land)
     }
   }
+}
+
+// What a drawing says is in a cell, going by the marks at its three corners.
+fn drawn_ground(lines: [Str], cell: Int) -> Ground {
+  (x, y) = (cell % lattice.columns, cell / lattice.columns)
+  (tip, base) = if (x + y) % 2 == 0 { (y, y + 1) } else { (y + 1, y) }
+  marks = [(x, tip), (x - 1, base), (x + 1, base)].filter_map(
+    ((column, row)) => lines[row].bytes.get(column)
+  )
+  if marks.has('#') { :land } else if marks.has('~') or marks.has('@') { :water } else { :ice }
+}
+
+// A letter that's typed a column out would otherwise be dropped without a word, and so would ice
+// that's drawn adrift.
+test "each chart is just as it's drawn" {
+  leg = each(Leg.all)
+  charted = leg.start().chart
+  lines = drawing(leg).lines()
+  for cell, ground in charted.sheet.ground {
+    expect (cell, ground) == (cell, drawn_ground(lines, cell))
+  }
+
+  expect charted.spots.map(spot => spot.letter)
+    == drawing(leg).bytes.filter(mark => mark is 'A'..='Z')
+  expect charted.spots.all(spot => lines[spot.node.y][spot.node.x] == spot.letter)
+  expect charted.route.count(node => lines[node.y][node.x] is '*' | '@')
+    == drawing(leg).bytes.count(mark => mark is '*' | '@')
 }
 
 expect [70, 71, 105, 106].map(spent => Leg.anadyr.stars(spent)) == [3, 2, 2, 1]

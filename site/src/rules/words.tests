@@ -11,3 +11,18 @@ expect not is_word("ice") and not is_word("ICE\nICEBERG")
 
 expect tidy(" b0w-héad") == "BWHAD"
 expect tidy("migration") == "MIGRATI"
+
+// These letters make many words, and many pieces of longer ones.
+test "some letters are a word exactly when they're a whole line of the list" {
+  listed = Set.of(list.lines()[1..])
+  var tried: List<Text> = [""], found = 0
+  for _ in 0..4 {
+    tried = tried.flat_map(start => ["a", "e", "s", "t", "z"].map(letter => start + letter))
+    for word in tried {
+      expect (word, is_word(word.upper_ascii())) == (word, listed.has(word))
+      if listed.has(word) { found += 1 }
+    }
+  }
+
+  expect found > 15
+}
