@@ -55,3 +55,19 @@ test "typing goes to the field after a button has taken the focus" {
   for key in ["backspace", "7", "s", "e", "a"] { tab.press(key) }
   expect tab.value("Word").upper_ascii().ends_with("SEA") and tab.is_focused("Word")
 }
+
+test "a screen reader gets the letters that are left, from west to east" {
+  tab = open_game()
+  intro = "The sea ice. Its weak spots, from the start of the route to the end, are"
+  rest = "M, O, L, S, A, P, T, E, H, I, W, T, S, A, O, N, E, E, R, D."
+  expect tab.name_of(css("canvas")) == "{intro} C, {rest}"
+  spell(tab, "clamp")
+  expect tab.name_of(css("canvas")) == "{intro} {rest}"
+}
+
+test "a browser's shortcut spells nothing" {
+  tab = open_game()
+  tab.focus("Crack")
+  tab.press(each("ctrl+c", "alt+c", "meta+c"))
+  expect tab.value("Word") == ""
+}

@@ -50,6 +50,29 @@ test "the last leg ends the migration" {
   expect card(tab).last() == "You have 3 of the migration's 21 stars."
 }
 
+test "the last card adds up every leg's stars, and crossing again leaves them all" {
+  tab = open_game()
+  tab.store(
+    :local,
+    "logbook",
+    """
+      \{"leg":"bathurst","entries":\{
+        "anadyr":\{"words":["SEA"],"best":106},
+        "bering":\{"words":[],"best":180},
+        "bathurst":\{"words":["FEAT","FIST","SMOKE","CRACK","HUSH"],"best":130}
+      }}
+      """,
+  )
+  expect card(tab).last() == "You have 6 of the migration's 21 stars."
+  tab.click("Cross again")
+  expect card(tab) == [] and tab.texts(css(".tally")) == ["0 breath spent, par 145"]
+  expect tab.is_visible("Cape Bathurst, 3 stars") and tab.is_visible("Bering Strait, 2 stars")
+  tab.click("Gulf of Anadyr, 1 star")
+  expect tab.texts(css(".log li")) == ["SEA 12"]
+}
+
+expect verdict(:anadyr, 106) == "Cross in 105 for a second star."
+
 test "each leg keeps its own cracks, and leaving one in mid-show leaves nothing behind" {
   tab = open_game()
   spell(tab, "sea")

@@ -158,3 +158,23 @@ test "a hint is found afresh for each leg" {
   ask_for_hint(tab)
   expect status_line(tab).starts_with("F _ _ _ _ would move them 13 dots on.")
 }
+
+test "a hint is dropped when another tab changes the ice" {
+  tab = open_game()
+  ask_for_hint(tab)
+  tab.press_in("Word", "escape")
+  tab.store(:local, "logbook", `{"leg":"bathurst","entries":{}}`)
+  ask_for_hint(tab)
+  expect status_line(tab).starts_with("F _ _ _ _ would move them 13 dots on.")
+}
+
+test "Undo takes back the last word that was played, and not a saved one that was dropped" {
+  tab = open_game()
+  tab.store(
+    :local,
+    "logbook",
+    `{"leg":"anadyr","entries":{"anadyr":{"words":["SEA","SEAS","QQQ"]}}}`,
+  )
+  tab.click("Undo")
+  expect log(tab) == ["SEA 12"] and status_line(tab) == "SEAS is taken back."
+}
