@@ -8,7 +8,7 @@ import ./vector { Vector }
 
 with test_tabs
 
-type Look = ice | water | tinted | gold | orange | other
+type Look = ice | water | rock | tinted | gold | orange | other
 
 fn look_of(color: TestColor) -> Look {
   match (color.r, color.g, color.b) {
@@ -17,6 +17,7 @@ fn look_of(color: TestColor) -> Look {
     (185.., 205.., 220..) => :ice
     (120..=175, 180..=215, 205..) => :tinted
     (..=70, 75..=150, 110..=175) => :water
+    (45..=175, 50..=185, 60..=195) if color.b - color.r < 35 => :rock
     else => :other
   }
 }
@@ -144,14 +145,20 @@ test "a stop's number is its place in the word, whatever comes after it" {
   expect number_on(tab, s, visit: 1) == one and number_on(tab, s, visit: 2) != four
 }
 
-test "a lit spot shows its own letter, wherever it comes in the word" {
+test "a spot shows its own letter, lit or not, wherever it comes in the word" {
+  set_time_limit(120s)
   tab = open_still_game()
   s = shapes.position(at(22, 8))
+  wait(400ms)
+  unlit = glyph_at(tab, s, 0.2)
   preview(tab, "sea")
   letter = glyph_at(tab, s, 0.2)
   expect letter.has(true) and letter.has(false)
   preview(tab, "ash")
   expect glyph_at(tab, s, 0.2) == letter
+
+  // An unlit letter is dark on light, so it's the opposite, apart from pixels on its edge.
+  expect List.filled_by(36, i => unlit[i] == letter[i]).count(is_alike => is_alike) <= 4
 }
 
 test "only a word that can be cracked is orange, and rings the dot that the whales would reach" {
@@ -175,6 +182,60 @@ test "the gold dots are the eight ahead of the calf" {
   spell(tab, "seas")
   wait(6s)
   expect gold_dots(tab) == [10, 11, 12, 13, 14, 15, 16, 17]
+}
+
+test "a weaker calf has fewer gold dots, and a pool beyond them shows its air" {
+  set_time_limit(120s)
+  tab = open_still_game()
+  tab.click("Icy Cape, 0 stars")
+  spell(tab, "pond")
+  wait(400ms)
+  var game = Leg.icy_cape.start()
+  game.play("POND")
+  var gold = List<Int>(), white = List<Int>(), in_pool = List<Int>()
+  for i, dot in shapes.route_points(game.chart.route)[..32] {
+    if i <= game.place { continue }
+    color = color_near(tab, dot)
+    if look_of(color) == :gold { gold.push(i) }
+    if color.r == 255 and color.b == 255 { white.push(i) }
+    if game.sheet.is_clear_at(game.chart.route[i]) { in_pool.push(i) }
+  }
+
+  expect gold == [3, 4, 5, 6, 7, 8]
+  expect white == in_pool and not in_pool.is_empty()
+}
+
+test "the crack runs in the word's order, and its slab is seen to drift off" {
+  tab = open_game()
+  first = shapes.crack_points(lattice.line(at(22, 8), at(31, 11)))[4]
+  last = shapes.crack_points(lattice.line(at(23, 15), at(22, 8)))[11]
+  spell(tab, "seas")
+  wait(1250ms)
+  expect color_near(tab, first).r < 100 and color_near(tab, last).r > 185
+
+  // The slab is loose by now, but hasn't yet gone far.
+  wait(1400ms)
+  expect look_at(tab, 24.5, 9.7) == :ice
+}
+
+test "the whole of an old crack is drawn, whichever way its seams lie" {
+  tab = open_still_game()
+  spell(tab, "dim")
+  wait(400ms)
+  crack = shapes.crack_points(lattice.line(at(56, 18), at(35, 17)))
+  for point in crack[3..10] + crack[17..20] { expect color_near(tab, point).r < 100 }
+}
+
+test "ice, water and rock stay in their places as the window changes" {
+  set_time_limit(120s)
+  tab = open_still_game()
+  for (width, height, pixel_ratio) in [(1280, 800, 1.0), (900, 800, 1.0), (390, 760, 2.0)] {
+    tab.resize(width, height, pixel_ratio: pixel_ratio)
+    wait(400ms)
+    expect [look_at(tab, 25.0, 7.0), look_at(tab, 51.0, 17.0)] == [:ice, :ice]
+    expect [look_at(tab, 8.0, 16.0), look_at(tab, 64.0, 16.0)] == [:water, :water]
+    expect [look_at(tab, 38.0, 2.0), look_at(tab, 50.0, 21.0)] == [:rock, :rock]
+  }
 }
 
 test "an old crack stays drawn, after a reload too" {
