@@ -92,6 +92,13 @@ pub fn Game.plan(self, word: Str) -> Plan? {
   seams = spelling.fresh_seams(@sheet, stops)
   var sheet = @sheet
   sheet.crack(seams)
+
+  // Water never freezes, so the way that the calf came is still open.
+  prove every node in @chart.route {
+    if @sheet.is_clear_at(node) { sheet.is_clear_at(node) }
+  }
+
+  prove is_safe(sheet, @chart.route, @strength.reach, 0, @place)
   place = migration.furthest(sheet, @chart.route, @strength.reach, 0)
   Plan { stops, cost: seams.size, sheet, place }
 }

@@ -121,9 +121,6 @@ pub proof fn goes_back_exactly(
   claim now.moves == before.moves[..count]
 
   replays_in_full(start, words_of(before.moves)[..count], now)
-  prove every i in 0..count { words_of(now.moves)[..i] == words_of(before.moves)[..i] }
-  prove every i in 0..count { now.moves[i].word == before.moves[i].word }
-  prove every i in 0..count { now.moves[i].cost == before.moves[i].cost }
 }
 
 // The page cracks a word by saving it after the others, which is the same as playing it.

@@ -71,10 +71,10 @@ proof fn held_is_marked(ground: Grounds, cracked: Cracks, held: [Bool], cell: Ce
 
   claim held[cell]
 
-  // The mark passes along the bridge from the shore, one cell at a time.
   prove every path: Path {
     if is_bridge(ground, cracked, path, cell) { held[cell] }
   } by {
+    // The mark passes along the bridge from the shore, one cell at a time.
     prove every i in 0..path.cells.size { held[path.cells[i]] }
   }
 }

@@ -8,6 +8,5 @@ proof fn replays_in_full(start: Game, saved: [Text], crossing: Crossing) {
   claim words_of(crossing.moves) == saved
 
   spec kept = words_of(crossing.moves)
-  prove kept == saved[..kept.size]
   prove if kept.size < saved.size { played_out(start, saved[..kept.size + 1]) is not none }
 }
