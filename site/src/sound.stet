@@ -23,6 +23,9 @@ action close(context: AudioContext) {
 }
 
 fn open_context() -> AudioContext? {
+  // Every sound begins here, so none begins while the sound is off.
+  tested claim if @is_muted { result is none }
+
   if @is_muted { return none }
   if @audio is none and window.supports("AudioContext") { @audio = AudioContext() }
   @audio
