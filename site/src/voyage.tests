@@ -88,6 +88,25 @@ test "a tab that hasn't heard of another's progress doesn't save over it" {
   expect words_on(tab, "Bering Strait, 3 stars") == ["SLUSH"]
 }
 
+test "a tab that missed another's words on the same leg shows them, and keeps its own for later" {
+  tab = open_game()
+  progress = `{"leg":"anadyr","entries":{"anadyr":{"words":["SEAS","DIM"]}}}`
+  tab.store(:local, "logbook", progress, is_heard: false)
+  spell(tab, "mat")
+  expect log(tab) == ["SEAS 19", "DIM 22"] and tab.value("Word") == "mat"
+  tab.press("enter")
+  expect words_on(tab, "Gulf of Anadyr, 0 stars") == ["SEAS", "DIM", "MAT"]
+}
+
+test "a tab that missed another's going to a finished leg cracks its word on its own leg" {
+  tab = open_game()
+  progress = `{"leg":"bering","entries":{"bering":{"words":["SLUSH","AURA","CASTLE","BOOM"]}}}`
+  tab.store(:local, "logbook", progress, is_heard: false)
+  spell(tab, "seas")
+  expect status_line(tab) == "They swim 8 dots on, and she fills her lungs."
+  expect log(tab) == ["SEAS 19"]
+}
+
 test "a crossing outlasts a reload, and two tabs take turns at it" {
   tab = open_game()
   spell(tab, "sea")
