@@ -88,7 +88,8 @@ pub fn go_to(next: Leg) {
 }
 
 fn record(chosen: Leg, all_words: [Text]) {
-  @saved.change(it => it.record(chosen, all_words))
+  seen = @played
+  _ = @saved.change(it => it.record(chosen, seen, all_words))
   forget_last_word()
 }
 

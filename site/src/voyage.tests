@@ -1,3 +1,4 @@
+import json
 import test_tabs { BrowserTab, css, wait }
 import ./helpers { breath, open_game, spell, status_line }
 
@@ -105,6 +106,36 @@ test "a tab that missed another's going to a finished leg cracks its word on its
   spell(tab, "seas")
   expect status_line(tab) == "They swim 8 dots on, and she fills her lungs."
   expect log(tab) == ["SEAS 19"]
+}
+
+// Every way that the page has of changing a crossing.
+type Change = crack | undo | start_over | cross_again
+
+test "nothing that a tab does replaces words that it never showed, or takes it to another leg" {
+  set_time_limit(120s)
+  change = each(Change.all)
+  (other_leg, unseen) = each((Leg.anadyr, "SEAS DIM MAT"), (Leg.bering, "CLAM"))
+  tab = open_game()
+  tab.set_reduced_motion(true)
+  spell(tab, "seas")
+  if change == :cross_again { spell(tab, "reason") }
+  if change == :start_over { tab.click("Start over") }
+
+  var theirs = Logbook { leg: other_leg }
+  expect theirs.record(:anadyr, [], unseen.words().list().map(word => "{word}"))
+  tab.store(:local, "logbook", json.encode(theirs), is_heard: false)
+  match change {
+    :crack => spell(tab, "tent")
+    :undo => tab.click("Undo")
+    :start_over => tab.click("Refreeze")
+    :cross_again => tab.click("Cross again")
+  }
+
+  expect tab.texts(css("hgroup b")) == ["Gulf of Anadyr"]
+  expect words_on(tab, "Gulf of Anadyr, 0 stars").join(" ") == unseen
+  expect json.decode<Logbook>(tab.stored(:local, "logbook") else "").entries == theirs.entries
+  tab.press_in("Word", "escape")
+  expect status_line(tab) == "Another tab has changed this crossing. Here it is as it stands."
 }
 
 test "a crossing outlasts a reload, and two tabs take turns at it" {

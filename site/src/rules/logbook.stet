@@ -26,8 +26,13 @@ pub fn Logbook.stars(self, leg: Leg) -> Int {
   @entry(leg).best.map(best => leg.stars(best)) else 0
 }
 
-// Makes these words the leg's crossing.
-pub fn Logbook.record(edit self, leg: Leg, played: [Text]) {
+// Makes `played` the leg's crossing, in place of the words that the player has `seen` there. It
+// returns false if those aren't the saved ones, because another tab has changed them since.
+pub fn Logbook.record(edit self, leg: Leg, seen: [Text], played: [Text]) -> Bool {
+  // No word is lost that the player hasn't seen.
+  claim result == ((old self).entry(leg).words == seen)
+  claim if result { @entry(leg).words == played } else { identical(self, old self) }
+
   // Undoing a word or starting over never loses a best score.
   claim if (old self).entry(leg).best is some(before) {
     @entry(leg).best is some(now) and now <= before
@@ -38,13 +43,11 @@ pub fn Logbook.record(edit self, leg: Leg, played: [Text]) {
   // Only a finished crossing sets a best score, which is then the least that one has taken.
   spec crossed = replay(leg, played).game
   spec was = (old self).entry(leg).best
-  claim if crossed.has_arrived() {
+  claim if result and crossed.has_arrived() {
     @entry(leg).best == min(crossed.spent, was else crossed.spent)
   } else {
     @entry(leg).best == was
   }
-
-  claim @entry(leg).words == played
 
   // No other leg's crossing or stars are touched, and the player stays on the same leg.
   claim every other: Leg { other == leg or @entry(other) == (old self).entry(other) }
@@ -54,6 +57,7 @@ pub fn Logbook.record(edit self, leg: Leg, played: [Text]) {
   edit entry = @entries.get_or_insert(leg.name, Entry {})
   entry.words = played
   if game.has_arrived() { entry.best = min(game.spent, entry.best else game.spent) }
+  true
 }
 
 // The game that comes of playing these words in turn, or none if one of them is refused.

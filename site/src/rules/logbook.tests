@@ -4,25 +4,31 @@ test "a replay lists what each word cost, and stops at one that's refused" {
   expect crossing.game.spent == 19
 }
 
+// Records as a tab does that has seen all that's saved.
+fn record_afresh(edit book: Logbook, leg: Leg, played: [Text]) {
+  seen = book.entry(leg).words
+  expect book.record(leg, seen, played)
+}
+
 test "the best score is the least of the finished crossings" {
   var book = Logbook {}
-  book.record(:anadyr, ["SEAS"])
+  record_afresh(edit book, :anadyr, ["SEAS"])
   expect book.entry(:anadyr).best is none and book.stars(:anadyr) == 0
-  book.record(:anadyr, ["SEAS", "REASON"])
+  record_afresh(edit book, :anadyr, ["SEAS", "REASON"])
   expect book.entry(:anadyr).best == 49
-  book.record(:anadyr, ["CLAM", "TALENT"])
-  book.record(:anadyr, ["SEAS", "REASON"])
-  book.record(:anadyr, [])
+  record_afresh(edit book, :anadyr, ["CLAM", "TALENT"])
+  record_afresh(edit book, :anadyr, ["SEAS", "REASON"])
+  record_afresh(edit book, :anadyr, [])
   expect book.entry(:anadyr) == Entry { best: 47 }
   expect book.stars(:anadyr) == 3 and book.stars(:bering) == 0
 }
 
 test "starting one leg over leaves the others' crossings and stars" {
   var book = Logbook { leg: :bering }
-  book.record(:anadyr, ["SEAS", "REASON"])
-  book.record(:st_lawrence, ["BOAT"])
-  book.record(:bering, ["SLUSH"])
-  book.record(:bering, [])
+  record_afresh(edit book, :anadyr, ["SEAS", "REASON"])
+  record_afresh(edit book, :st_lawrence, ["BOAT"])
+  record_afresh(edit book, :bering, ["SLUSH"])
+  record_afresh(edit book, :bering, [])
   expect book.entry(:anadyr) == Entry { words: ["SEAS", "REASON"], best: 49 }
   expect book.entry(:st_lawrence) == Entry { words: ["BOAT"] }
   expect book.entry(:bering) == Entry {} and book.leg == :bering
@@ -43,6 +49,6 @@ test "a replay of each word so far gives the game that was being played" {
 
 test "a replay doesn't go on past a word that's refused" {
   var book = Logbook {}
-  book.record(:anadyr, ["SEAS", "QQQ", "REASON"])
+  record_afresh(edit book, :anadyr, ["SEAS", "QQQ", "REASON"])
   expect book.entry(:anadyr).best is none
 }
