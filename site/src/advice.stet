@@ -83,6 +83,10 @@ pub fn no_hint() -> Advice {
   Advice { text: "No one everyday word moves them on from here. Try two together, or Undo." }
 }
 
+pub fn changed_elsewhere() -> Advice {
+  Advice { text: "Another tab has changed this crossing. Here it is as it stands." }
+}
+
 // With less than this, few words are within the mother's means.
 const low_breath = 12
 

@@ -68,7 +68,7 @@ pub view Arrival() {
           "On to {next.title}"
         </button>
       }
-      <button class="ghost" on.click={voyage.start_over(@leg)}>"Cross again"</button>
+      <button class="ghost" on.click={voyage.start_over(@leg, voyage.played)}>"Cross again"</button>
     </div>
   </section>
 }

@@ -28,11 +28,12 @@ pub view Tools() {
 }
 
 fn ask_to_start_over() {
-  // Another tab may go to a different leg while the question is open.
+  // Another tab may go to a different leg, or play on, while the question is open.
   leg = voyage.leg
+  seen = voyage.played
   detail = "Its ice freezes back, and your best score is kept."
   if await dialog.confirm("Start this leg over?", detail: detail, accept: "Refreeze") {
-    voyage.start_over(leg)
+    voyage.start_over(leg, seen)
   }
 }
 

@@ -12,7 +12,7 @@ live saved = storage.slot("logbook", Logbook {}, on.outside_change: forget_last_
 
 pub live book = @saved.value
 pub live leg = @book.leg
-live played = @book.entry(@leg).words
+pub live played = @book.entry(@leg).words
 live crossing = logbook.replay(@leg, @played)
 pub live game = @crossing.game
 pub live moves = @crossing.moves
@@ -44,12 +44,13 @@ pub fn add_letter(letter: Str) { @typed = words.tidy(@word + letter) }
 
 pub fn erase_letter() { @typed = @word.first_bytes(max(@word.size - 1, 0)) }
 
-// Returns false if the word is refused. The status already says why.
+// Returns false if the word is refused, and then the status already says why, or if another tab has
+// changed the ice, and then the word is previewed afresh.
 pub fn crack() -> Bool {
   if not @can_crack { return false }
   before = @game
   stops = @plan?.stops else panic("a word that can be cracked has a plan")
-  record(@leg, @moves.map(move => move.word) + [@word])
+  if not record(@leg, @played, @moves.map(move => move.word) + [@word]) { return false }
   @typed = ""
   @news = advice.on_cracking(before, @game)
   show.begin(before, @game, stops)
@@ -71,12 +72,13 @@ pub action give_clue() {
 
 pub fn undo() {
   last = @moves.last() else return
-  record(@leg, @moves[..@moves.size - 1].map(move => move.word))
+  if not record(@leg, @played, @moves[..@moves.size - 1].map(move => move.word)) { return }
   @news = Advice { text: "{last.word} is taken back." }
 }
 
-pub fn start_over(chosen: Leg) {
-  record(chosen, [])
+// `seen` is what `played` was when the player chose to clear it.
+pub fn start_over(chosen: Leg, seen: [Text]) {
+  _ = record(chosen, seen, [])
   @typed = ""
 }
 
@@ -87,10 +89,17 @@ pub fn go_to(next: Leg) {
   forget_last_word()
 }
 
-fn record(chosen: Leg, all_words: [Text]) {
-  seen = @played
-  _ = @saved.change(it => it.record(chosen, seen, all_words))
+// A tab that was frozen hasn't heard what the others saved, and only finds out here.
+fn record(chosen: Leg, seen: [Text], all_words: [Text]) -> Bool {
+  showing = @leg
+  is_recorded = @saved.change(it => {
+    it.leg = showing
+    it.record(chosen, seen, all_words)
+  })
+
   forget_last_word()
+  if not is_recorded { @news = advice.changed_elsewhere() }
+  is_recorded
 }
 
 fn forget_last_word() {

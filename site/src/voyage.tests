@@ -54,6 +54,27 @@ test "a yes to starting one leg over doesn't wipe another that a second tab has 
   expect words_on(tab, "Gulf of Anadyr, 0 stars") == []
 }
 
+test "a yes to starting over doesn't wipe a word that a second tab has cracked since it was asked" {
+  set_time_limit(120s)
+  tab = open_game()
+  spell(tab, "sea")
+  tab.click("Start over")
+  spell(open_game(), "seas")
+  wait(200ms)
+  tab.click("Refreeze")
+  expect log(tab) == ["SEA 12", "SEAS 7"]
+}
+
+test "a crossing can be played and taken back while the browser can't save it" {
+  tab = open_game()
+  spell(tab, "sea")
+  tab.set_storage_full(true)
+  spell(tab, "seas")
+  spell(tab, "dim")
+  tab.click("Undo")
+  expect log(tab) == ["SEA 12", "SEAS 7"] and status_line(tab) == "DIM is taken back."
+}
+
 // Crosses the first leg, and leaves one word cracked on the second and one on the third.
 fn play_three_legs(tab: BrowserTab) {
   spell(tab, "seas")

@@ -53,6 +53,7 @@ pub fn Logbook.record(edit self, leg: Leg, seen: [Text], played: [Text]) -> Bool
   claim every other: Leg { other == leg or @entry(other) == (old self).entry(other) }
   claim @leg == old @leg
 
+  if @entry(leg).words != seen { return false }
   game = replay(leg, played).game
   edit entry = @entries.get_or_insert(leg.name, Entry {})
   entry.words = played
