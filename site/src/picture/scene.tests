@@ -205,6 +205,18 @@ test "a weaker calf has fewer gold dots, and a pool beyond them shows its air" {
   expect white == in_pool and not in_pool.is_empty()
 }
 
+// STAGE leaves ice on one side of the last gold dot, so the whales stay where they are.
+test "a gold dot that has no air yet is seen to touch the ice" {
+  tab = open_still_game()
+  tab.click("Point Barrow, 0 stars")
+  spell(tab, "stage")
+  wait(400ms)
+  dot = shapes.route_points(Leg.point_barrow.start().chart.route)[7]
+  rim = List.filled_by(12, i => color_near(tab, dot + vector.heading(F64(i) * 0.52) * 0.3))
+  expect look_of(color_near(tab, dot)) == :gold
+  expect rim.any(color => color.r > 185 and color.b > 150)
+}
+
 test "the crack runs in the word's order, and its slab is seen to drift off" {
   tab = open_game()
   first = shapes.crack_points(lattice.line(at(22, 8), at(31, 11)))[4]
