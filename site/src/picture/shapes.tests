@@ -1,5 +1,6 @@
 import math
 import ../rules/helpers { at, channel, seams_through }
+import ../rules/legs { Leg }
 
 // The area that some loops enclose, where a hole counts against it.
 fn area(loops: Outline) -> F64 {
@@ -39,4 +40,25 @@ test "a crack through a loose slab makes two of it" {
   ]))
   expect slabs(before, after).map(slab => slab.size) == [4, 12]
   expect slabs(after, after).is_empty()
+}
+
+// Whether a disc lies over any of a cell's edge.
+fn overlaps(center: Vector, radius: F64, cell: Cell) -> Bool {
+  points = outline([cell])[0]
+  around = points + [points[0]]
+  List
+    .filled_by(20 * points.size, i => vector.along(around, F64(i) / 20.0))
+    .any(point => (point - center).length() < radius)
+}
+
+// So whichever slabs have gone, a dot is seen to have water all round it just when it has air.
+test "every dot is drawn over the six cells that decide if it has air, and over no others" {
+  route = each(Leg.all).start().chart.route
+  (gray, gold) = (0.11, 0.2)
+  for i, dot in route_points(route) {
+    cells = route[i].cells()
+    beyond = cells.flat_map(cell => lattice.neighbors(cell).filter(next => not cells.has(next)))
+    expect cells.all(cell => overlaps(dot, gray, cell))
+    expect not beyond.any(cell => overlaps(dot, gold, cell))
+  }
 }
