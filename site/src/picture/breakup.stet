@@ -46,7 +46,7 @@ fn Breakup.progress(self, age: F64) -> F64 {
 pub fn Breakup.course(self, age: F64) -> Course {
   part = ((age - @parts_at() - seconds_before_swimming) / @time_to_swim()).clamp(0.0, 1.0)
   Course {
-    route: shapes.route_points(@before.chart.route),
+    route: shapes.fairway(@before.chart.route),
     place: F64(@before.place) + @dots_to_swim * part * part * (3.0 - 2.0 * part),
     // She aims a little ahead, since she lags behind whatever she follows.
     errand: if age < @parts_at() { along(@crack, @progress(age + 0.12)) } else { none },

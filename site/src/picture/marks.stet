@@ -13,9 +13,10 @@ pub const ink = "#123047"
 // Dots are white where there's air, gold where the calf could get to, and gray beyond that.
 // `place` is where she's drawn, which is behind the game's while she swims.
 pub fn draw_route(brush: Brush, game: Game, place: Size) {
-  points = shapes.route_points(game.chart.route)
-  brush.stroke(paths.lines([shapes.smoothed(points)]), "rgb(90 150 190 / 0.13)", 1.0)
+  band = shapes.smoothed(shapes.fairway(game.chart.route))
+  brush.stroke(paths.lines([band]), "rgb(90 150 190 / 0.13)", 1.3)
 
+  points = shapes.route_points(game.chart.route)
   radius = brush.at_least(0.2, 4.0)
   for i in place + 1..points.size {
     if game.sheet.is_clear_at(game.chart.route[i]) {

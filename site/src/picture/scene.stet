@@ -25,7 +25,7 @@ pub fn Scene.new() -> Scene { Scene {} }
 
 fn Shot.course(self) -> Course {
   if @breakup is some(breakup) { return breakup.course(@age) }
-  Course { route: shapes.route_points(@game.chart.route), place: F64(@game.place) }
+  Course { route: shapes.fairway(@game.chart.route), place: F64(@game.place) }
 }
 
 pub fn Scene.advance(edit self, shot: Shot, seconds: F64) {

@@ -74,9 +74,12 @@ pub fn crack_points(nodes: [Node]) -> List<Vector> {
   points
 }
 
-// Where the route's dots are drawn. Evening out its zigzags moves each only a little, so one
-// that has open water all round it is still drawn in the water.
-pub fn route_points(route: [Node]) -> List<Vector> { smoothed(route.map(position)) }
+// Where the route's dots are drawn. Each is right on its node, so it's seen to touch any ice that
+// keeps the calf from breathing there.
+pub fn route_points(route: [Node]) -> List<Vector> { route.map(position) }
+
+// The way that the whales swim, which is the route with its zigzags evened out.
+pub fn fairway(route: [Node]) -> List<Vector> { smoothed(route_points(route)) }
 
 pub fn smoothed(points: [Vector]) -> List<Vector> {
   List.filled_by(points.size, i => {
