@@ -19,6 +19,15 @@ test "Undo takes back one word at a time, with the breath that it took" {
   expect log(tab) == [] and breath(tab) == "Breath 60 of 60" and tab.is_disabled("Undo")
 }
 
+test "Enter cracks the word that a click on Undo has made room for" {
+  tab = open_game()
+  for word in ["sea", "dim", "crop"] { spell(tab, word) }
+  expect status_line(tab).ends_with("and she has only 22.")
+  tab.click("Undo")
+  tab.press("enter")
+  expect words_on(tab, "Gulf of Anadyr, 0 stars") == ["SEA", "CROP"]
+}
+
 test "pressing Enter twice cracks a word once" {
   tab = open_game()
   spell(tab, "sea")
