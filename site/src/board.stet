@@ -34,7 +34,7 @@ pub view Board() {
 
 fn tap(event: PointerEvent) {
   if letter_under(event) is some(letter) { voyage.add_letter("{Char(letter)}") }
-  word_bar.focus_unless_touching(event)
+  word_bar.focus_after_click(event)
 }
 
 // A finger is less exact than the spots are small, so the nearest within this many pixels counts.

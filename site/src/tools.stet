@@ -13,15 +13,29 @@ pub view Tools() {
       aria-busy={voyage.give_clue.running}
       on.click={
         voyage.give_clue()
-        word_bar.focus_unless_touching(event)
+        word_bar.focus_after_click(event)
       }
     >
       <Icon name={icons.lightbulb}/><span>"Hint"</span>
     </button>
-    <button class="ghost" disabled={voyage.moves.is_empty()} on.click={voyage.undo()}>
+    <button
+      class="ghost"
+      disabled={voyage.moves.is_empty()}
+      on.click={
+        voyage.undo()
+        word_bar.focus_after_click(event)
+      }
+    >
       <Icon name={icons.undo_2}/><span>"Undo"</span>
     </button>
-    <button class="ghost" disabled={voyage.moves.is_empty()} on.click={await ask_to_start_over()}>
+    <button
+      class="ghost"
+      disabled={voyage.moves.is_empty()}
+      on.click={
+        await ask_to_start_over()
+        word_bar.focus_after_click(event)
+      }
+    >
       <Icon name={icons.snowflake}/><span>"Start over"</span>
     </button>
   </div>

@@ -5,9 +5,10 @@ import ./voyage
 
 const field_id = "word"
 
-// Focusing the field on a phone would cover the ice with a keyboard.
-pub fn focus_unless_touching(event: PointerEvent) {
-  if not event.touch { Window.focus(field_id) }
+// After a click, Enter should crack the word, and not press that button again. A button that was
+// pressed by a key keeps the focus, and on a phone a focused field would hide the ice.
+pub fn focus_after_click(event: PointerEvent) {
+  if event.click_count > 0 and not event.touch { Window.focus(field_id) }
 }
 
 // Letters go to the field wherever the focus is, so that nobody has to click back into it.
@@ -53,7 +54,7 @@ pub view WordForm() {
       aria-label="Erase a letter"
       on.click={
         voyage.erase_letter()
-        focus_unless_touching(event)
+        focus_after_click(event)
       }
     >
       <Icon name={icons.delete}/>
