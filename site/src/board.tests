@@ -1,4 +1,4 @@
-import test_tabs { BrowserTab, css, open_blank_tab }
+import test_tabs { BoundingBox, BrowserTab, css, open_blank_tab }
 import ./helpers { open_game, pixel_of, spell, status_line }
 
 with test_tabs
@@ -70,4 +70,21 @@ test "a browser's shortcut spells nothing" {
   tab.focus("Crack")
   tab.press(each("ctrl+c", "alt+c", "meta+c"))
   expect tab.value("Word") == ""
+}
+
+test "the list of words doesn't hide the B by St. Lawrence Island's south shore" {
+  tab = open_game()
+  tab.resize(800, 600)
+  tab.click("St. Lawrence Island, 0 stars")
+  for word in ["boat", "smell"] { spell(tab, word) }
+  canvas = tab.bounding_box(css("canvas"))
+  (left, top) = pixel_of(tab, 12.0, 20.0)
+  letter = BoundingBox {
+    x: canvas.x + left - 12.0,
+    y: canvas.y + top - 12.0,
+    width: 24.0,
+    height: 24.0,
+  }
+
+  expect not tab.bounding_boxes(css(".log li")).any(word => word.overlaps(letter))
 }
