@@ -1,5 +1,7 @@
+import json
 import test_tabs { BoundingBox, BrowserTab, css, open_blank_tab }
 import ./helpers { open_game, pixel_of, spell, status_line }
+import ./rules/logbook { Logbook }
 
 with test_tabs
 
@@ -87,4 +89,26 @@ test "the list of words doesn't hide the B by St. Lawrence Island's south shore"
   }
 
   expect not tab.bounding_boxes(css(".log li")).any(word => word.overlaps(letter))
+}
+
+const long_crossing = """
+  ADD ALL BAD BAG BAR BEE FOR FREE LOAF LOOM LOOP MALL MASS MATE MILL MISS NOON ODOR PACE PALE
+  PALM PEAK PEST RAGE RAID RAIN RANK REAL REEF RICE RING RIOT ROOM RULE RUST SAIL SAKE SAME SAND
+  """
+
+test "nothing lies over the ice during a crossing, however long that is, in any window" {
+  set_time_limit(120s)
+  played = long_crossing.words().list().map(word => "{word}")[..each(1, 39)]
+  var book = Logbook { leg: :bathurst }
+  expect book.record(:bathurst, [], played)
+  tab = open_game()
+  tab.store(:local, "logbook", json.encode(book))
+  expect tab.count(css(".log li")) == played.size
+  for (width, height) in [(1920, 1080), (1366, 650), (800, 600), (667, 375), (390, 760)] {
+    tab.resize(width, height)
+    canvas = tab.bounding_box(css("canvas"))
+    others = tab.bounding_boxes(css(".game > :not(main), main > :not(.board)"))
+    expect not others.any(other => other.overlaps(canvas))
+    expect canvas.height > F64(height) / 2.0
+  }
 }
