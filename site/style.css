@@ -33,8 +33,9 @@ h1 { margin: 0; font-size: 1.35rem; font-weight: 500; line-height: 1.2 }
 hgroup p { display: flex; gap: 0.7rem; margin: 0; font-size: 0.9rem; color: #9db8ca }
 hgroup b { color: #cdeaf4 }
 
-main { position: relative }
+main { position: relative; display: grid; grid-template: minmax(0, 1fr) auto / minmax(0, 1fr) }
 .board, canvas { position: absolute; inset: 0; margin: 0; padding: 0; width: 100%; height: 100%; touch-action: manipulation }
+main > .board { position: relative }
 
 .game > footer {
   display: grid;
@@ -50,7 +51,8 @@ main { position: relative }
 .tone-good { color: #7ff0c0 }
 .tone-bad { color: #ffa48f }
 
-.log { position: absolute; inset: auto 1.25rem 0.6rem; pointer-events: none }
+/* The words have a strip of their own, under the ice. A long list scrolls, and starts at its end. */
+.log { display: flex; flex-direction: column-reverse; min-height: 1.5rem; max-height: 3.3rem; margin: 0.4rem 1.25rem 0; overflow-y: auto }
 
 .over-spot { cursor: pointer }
 

@@ -11,6 +11,8 @@ import ./voyage
 import ./word_bar { BreathMeter, WordForm }
 
 view Page() {
+  live shows_card = voyage.game.has_arrived() and show.breakup is none
+
   <div class="game dark" on.keydown={word_bar.catch_typing(event)}>
     <header>
       <hgroup>
@@ -25,11 +27,10 @@ view Page() {
     </header>
     <main>
       <tabs.Panel id="legs" class="board"><Board key={voyage.leg}/></tabs.Panel>
-      if voyage.game.has_arrived() and show.breakup is none {
-        <Arrival/>
-      } else {
-        <div class="log"><Moves moves={voyage.moves}/></div>
-      }
+      <div class="log">
+        if not @shows_card { <Moves moves={voyage.moves}/> }
+      </div>
+      if @shows_card { <Arrival/> }
     </main>
     <footer>
       <p id="status" role="status" class="tone-{voyage.status.tone.name}">{voyage.status.text}</p>
