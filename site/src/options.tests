@@ -23,3 +23,11 @@ test "the help opens and closes, and keys pressed in it spell nothing" {
   tab.click("Back to the ice")
   expect not tab.is_visible("Cut a slab loose") and tab.value("Word") == ""
 }
+
+test "on a phone, the help opens at its beginning" {
+  tab = open_game()
+  tab.resize(375, 667)
+  tab.click("How to play")
+  wait(500ms)
+  expect tab.bounding_box(css("#help-title")).y > 0.0
+}
