@@ -1,4 +1,4 @@
-import test_tabs { css, wait }
+import test_tabs { BrowserTab, css, wait }
 import ./helpers { breath, open_game, spell, status_line }
 
 with test_tabs
@@ -75,4 +75,37 @@ test "the bar shows what a word would take, and what it would leave" {
   for (part, share) in [(".kept", 48.0 - 26.0), (".needed", 26.0)] {
     expect (tab.bounding_box(css(part)).width - whole * share / 60.0).abs() < 1.0
   }
+}
+
+// Whether the whole of something can be seen in its panel, with no scrolling.
+fn shows_in(tab: BrowserTab, panel: Str, part: Str) -> Bool {
+  (outer, inner) = (tab.bounding_box(css(panel)), tab.bounding_box(css("{panel} {part}")))
+  outer.y <= inner.y and inner.y + inner.height <= outer.y + outer.height
+}
+
+fn open_small_game(width: Int, height: Int) -> BrowserTab {
+  tab = open_game()
+  tab.set_reduced_motion(true)
+  tab.resize(width, height)
+  tab
+}
+
+const small_screens = [(320, 568), (375, 667), (667, 375), (844, 390)]
+
+test "on a small screen, each panel opens with its top showing" {
+  set_time_limit(120s)
+  (width, height) = each(small_screens)
+  tab = open_small_game(width, height)
+  tab.click("How to play")
+  expect shows_in(tab, "dialog", "h2")
+  tab.press("escape")
+  for word in ["seas", "reason"] { spell(tab, word) }
+  wait(500ms)
+  expect shows_in(tab, ".arrival", ".stars") and shows_in(tab, ".arrival", ".primary")
+  expect tab.is_focused("On to St. Lawrence Island")
+}
+
+test "a small screen doesn't scroll sideways" {
+  (width, height) = each(small_screens)
+  expect not open_small_game(width, height).overflows_horizontally(css("html"))
 }
