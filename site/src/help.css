@@ -1,5 +1,5 @@
 .help { width: min(52rem, 100vw - 1.5rem); max-width: none; }
-h2 { margin: 0; font: 500 1.7rem var(--font-heading) }
+h2 { margin: 0; font: 500 1.7rem var(--font-heading); outline: none }
 h3 { margin: 0.7rem 0 0.2rem; font-size: 1.05rem }
 p { margin: 0; color: #b9d0df }
 button { display: flex; margin: 1rem 0 0 auto }

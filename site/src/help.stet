@@ -4,7 +4,8 @@ import ./rules/words
 
 pub view Help(on.close) {
   <dialog.Dialog class="help" aria-labelledby="help-title" on.close={on.close()}>
-    <h2 id="help-title">"How to play"</h2>
+    // The focus would otherwise go to the button, and scroll a small screen to the end.
+    <h2 id="help-title" tabindex="-1" autofocus>"How to play"</h2>
     <p>"A bowhead whale can break ice with her head. This one does it by spelling."</p>
     <ol>
       <li>

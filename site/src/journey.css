@@ -3,7 +3,7 @@ nav :global([role="tablist"]) { gap: 0.5rem; margin: 0; padding: 0; overflow: vi
 
 nav :global([role="tab"]) {
   position: relative;
-  width: 2.5rem;
+  width: min(2.5rem, 11vw);
   height: auto;
   margin: 0;
   padding: 0.1rem 0;
@@ -56,9 +56,9 @@ nav :global([role="tab"] + [role="tab"])::before {
   width: 23rem;
   max-height: calc(100% - 1rem);
   overflow-y: auto;
-  padding: 1.5rem;
+  padding: 1.5rem 1.5rem 0;
   border-radius: 1rem;
-  background: rgb(8 28 43 / 0.95);
+  background: var(--night);
   box-shadow: 0 1rem 3rem rgb(0 10 20 / 0.5);
   text-align: center;
 }
@@ -71,7 +71,19 @@ p { margin: 0 }
 .goal { color: #b9d0df }
 .total { color: var(--gold) }
 .lore { padding-top: 0.7rem; border-top: 1px solid #1d3d55; font: italic 1.02rem / 1.4 var(--font-heading); color: #cdeaf4 }
-.choices { display: flex; flex-wrap: wrap; justify-content: center; gap: 0.4rem; margin-top: 0.4rem }
+
+/* The buttons stay in view, so giving one the focus doesn't scroll the stars out of a short card. */
+.choices {
+  position: sticky;
+  bottom: 0;
+  justify-self: stretch;
+  display: flex;
+  flex-wrap: wrap;
+  justify-content: center;
+  gap: 0.4rem;
+  padding-block: 0.4rem 1rem;
+  background: var(--night);
+}
 
 @media (prefers-reduced-motion: no-preference) {
   .arrival { animation: surface 0.5s ease-out }
@@ -82,5 +94,5 @@ p { margin: 0 }
 }
 
 @media (max-width: 700px) {
-  .arrival { inset: auto 0.75rem 0.5rem; translate: none; width: auto; padding: 1rem }
+  .arrival { inset: auto 0.75rem 0.5rem; translate: none; width: auto; padding: 1rem 1rem 0 }
 }
