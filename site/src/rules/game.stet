@@ -28,6 +28,7 @@ pub type Game {
   pub readonly spent: Int,
 }
   // The calf is always in open water, and has never been further from air than she can swim.
+  claim @sheet.is_clear_at(@chart.route[0])
   claim is_safe(@sheet, @chart.route, @strength.reach, 0, @place)
   // The whales never wait where they could go on.
   claim every further in @place + 1..@chart.route.size {
@@ -39,6 +40,7 @@ pub type Game {
   claim @spent >= @strength.lungs - @breath
 
 pub fn Game.new(chart: Chart, strength: Strength) -> Game {
+  claim never panics
   claim result.chart == chart and result.strength == strength and result.sheet == chart.sheet
   claim result.breath == strength.lungs and result.spent == 0
 
@@ -64,6 +66,9 @@ pub fn Game.spots(self) -> List<Spot> {
 // Works out what these letters would do, whether or not they make a word. It gives none if one of
 // them isn't on the ice.
 pub fn Game.plan(self, word: Str) -> Plan? {
+  // The page plans whatever is typed. The search recurses once for each letter.
+  claim never panics except ["deep recursion"]
+
   // A tie is settled from where the whales are now.
   spec whales = @chart.route[@place]
   claim (result is none) == (spelling.cheapest_stops(@sheet, @chart.spots, word, whales) is none)
