@@ -70,3 +70,23 @@ test "each chart is just as it's drawn" {
 
 expect [70, 71, 105, 106].map(spent => Leg.anadyr.stars(spent)) == [3, 2, 2, 1]
 expect Leg.anadyr.next() == :st_lawrence and Leg.bathurst.next() is none
+
+// A crossing is saved as its words and played again, and a best score is judged by today's par. So
+// a change to these figures can drop words or stars that a player has saved.
+test "each leg's lungs, reach and par, and what its solution takes, are as players have had them" {
+  figures = Leg.all.map(leg => {
+    var game = leg.start()
+    for word in solution(leg).words() { game.play(word) }
+    (Int(game.strength.lungs), Int(game.strength.reach), Int(leg.par), game.spent)
+  })
+
+  expect figures == [
+    (60, 8, 70, 47),
+    (60, 8, 100, 69),
+    (55, 7, 120, 98),
+    (55, 7, 115, 93),
+    (50, 6, 120, 101),
+    (50, 6, 115, 96),
+    (45, 6, 145, 130),
+  ]
+}
