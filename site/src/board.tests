@@ -1,18 +1,11 @@
 import json
-import test_tabs { BoundingBox, BrowserTab, css, open_blank_tab }
-import ./helpers { open_game, pixel_of, spell, status_line }
+import test_tabs { BoundingBox, css, open_blank_tab }
+import ./helpers { click_node, open_game, pixel_of, spell, status_line }
 import ./rules/logbook { Logbook }
 
 with test_tabs
 
 const seas = [(22.0, 8.0), (31.0, 11.0), (23.0, 15.0), (22.0, 8.0)]
-
-fn click_node(tab: BrowserTab, x: F64, y: F64) {
-  (left, top) = pixel_of(tab, x, y)
-  tab.point_at(css("canvas"), left, top)
-  tab.pointer_down()
-  tab.pointer_up()
-}
 
 test "clicking the spots spells a word, and bare ice adds nothing" {
   tab = open_game()

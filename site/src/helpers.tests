@@ -29,3 +29,10 @@ pub fn pixel_of(tab: BrowserTab, x: F64, y: F64) -> (F64, F64) {
     (box.width / 2.0 + south, box.height / 2.0 - east)
   }
 }
+
+pub fn click_node(tab: BrowserTab, x: F64, y: F64) {
+  (left, top) = pixel_of(tab, x, y)
+  tab.point_at(css("canvas"), left, top)
+  tab.pointer_down()
+  tab.pointer_up()
+}

@@ -1,5 +1,5 @@
-import test_tabs { css }
-import ./helpers { breath, open_game, spell, status_line }
+import test_tabs { BrowserTab, css }
+import ./helpers { breath, click_node, open_game, spell, status_line }
 
 with test_tabs
 
@@ -21,5 +21,54 @@ test "anything but A to Z is refused, apart from spaces round the word" {
   }
 
   spell(tab, "  seasons ")
+  expect tab.texts(css(".log li")) == ["SEASONS 42"]
+}
+
+// Every way that the page has of changing what's in the field.
+type Way = typing | pasting | typing_elsewhere | tapping | erasing
+
+fn fill_field(tab: BrowserTab, way: Way, text: Str) {
+  tab.press_in("Word", "escape")
+  match way {
+    :typing => tab.type("Word", text)
+    :pasting => tab.paste("Word", text)
+    // A space would press the button.
+    :typing_elsewhere => for key in text.chars {
+      if key == ' ' { tab.press_in("Word", "space") } else { tab.press_in("Crack", "{key}") }
+    }
+    :tapping => {
+      tab.type("Word", text.strip_suffix("s") else panic("the spot that's tapped is an S"))
+      click_node(tab, 22.0, 8.0)
+    }
+    :erasing => {
+      tab.paste("Word", "{text}7 é🐋")
+      for _ in 0..2 {
+        tab.click("Erase a letter")
+        tab.press_in("Crack", "backspace")
+      }
+    }
+  }
+}
+
+// Each of these is one slip away from SEAS or SEASONS, which can both be cracked.
+fn slips() -> List<Text> {
+  var all = List<Text>()
+  for stray in ["7", "-", "é", "ſ"] { all.extend(["{stray}seas", "sea{stray}s"]) }
+  all + ["sea s", "seasonss", " seasonals"]
+}
+
+test "however the field is filled it keeps all of it, and Enter cracks that word or none" {
+  set_time_limit(120s)
+  way = each(Way.all)
+  tab = open_game()
+  for text in slips() {
+    fill_field(tab, way, text)
+    tab.press_in("Word", "enter")
+    expect tab.value("Word").lower_ascii() == text
+    expect (text, breath(tab), tab.count(css(".log li"))) == (text, "Breath 60 of 60", 0)
+  }
+
+  fill_field(tab, way, "   seasons")
+  tab.press_in("Word", "enter")
   expect tab.texts(css(".log li")) == ["SEASONS 42"]
 }
