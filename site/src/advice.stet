@@ -2,7 +2,7 @@
 import ./rules/game { Game, Plan, Refusal }
 import ./rules/hints { Hint }
 import ./rules/legs { Leg }
-import ./rules/words
+import ./rules/words { Flaw }
 
 pub type Tone = plain | good | bad
 pub data Advice { text: Text, tone: Tone = :plain }
@@ -30,6 +30,13 @@ table opening(leg: Leg) -> Str {
 
 fn across() -> Advice {
   Advice { text: "They're across, in open water.", tone: :good }
+}
+
+pub fn on_flaw(flaw: Flaw) -> Advice {
+  match flaw {
+    :not_letters => Advice { text: "Use only the letters A to Z.", tone: :bad }
+    :too_long => Advice { text: "A word has at most {words.longest} letters.", tone: :bad }
+  }
 }
 
 pub fn on_typing(game: Game, word: Str, plan: Plan?) -> Advice {

@@ -29,7 +29,8 @@ test "a refused word stays in the field, costs nothing, and is told why" {
   for (word, reason) in [
     ("se", "Keep going. A word has at least 3 letters."),
     ("sae", "SAE isn't in the word list."),
-    ("seaquake", "There's no Q on the ice."),
+    ("quake", "There's no Q on the ice."),
+    ("seaquake", "A word has at most 7 letters."),
     ("sea", "SEA has no new ice to crack."),
   ] {
     spell(tab, word)
@@ -53,7 +54,7 @@ test "a letter can be erased, and Escape clears the field" {
   tab.click("Erase a letter")
   tab.type("Word", "seal")
   tab.click("Erase a letter")
-  expect tab.value("Word") == "SEA"
+  expect tab.value("Word") == "sea"
   tab.press_in("Word", "escape")
   expect tab.value("Word") == "" and breath(tab) == "Breath 60 of 60"
 }

@@ -33,7 +33,7 @@ pub view Board() {
 }
 
 fn tap(event: PointerEvent) {
-  if letter_under(event) is some(letter) { voyage.add_letter("{Char(letter)}") }
+  if letter_under(event) is some(letter) { voyage.add_character("{Char(letter)}") }
   word_bar.focus_after_click(event)
 }
 

@@ -48,7 +48,7 @@ test "typing goes to the field after a button has taken the focus" {
   tab = open_game()
   tab.click("Bering Strait, 0 stars")
   for key in ["backspace", "7", "s", "e", "a"] { tab.press(key) }
-  expect tab.value("Word").upper_ascii().ends_with("SEA") and tab.is_focused("Word")
+  expect tab.value("Word") == "7sea" and tab.is_focused("Word")
 }
 
 test "a screen reader gets the letters that are left, from west to east" {

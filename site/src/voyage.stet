@@ -1,5 +1,6 @@
 // The state of the player's voyage.
 import storage
+import unicode
 import worker
 import ./advice { Advice }
 import ./rules/hints { Hint }
@@ -17,10 +18,11 @@ live crossing = logbook.replay(@leg, @played)
 pub live game = @crossing.game
 pub live moves = @crossing.moves
 
-// What's in the field, and the letters that it comes to.
+// What's in the field, and the word that it stands for. One with a flaw has no plan.
 pub var typed = ""
-pub live word = words.tidy(@typed)
-pub live plan = @game.plan(@word)
+pub live word = words.from_typing(@typed)
+live flaw = words.flaw(@word)
+pub live plan = if @flaw is none { @game.plan(@word) } else { none }
 pub live can_crack = @game.refusal(@word, @plan) is none
 
 // What to say while the field is empty, in place of the usual advice.
@@ -32,6 +34,8 @@ var hint: Hint? = none
 
 pub live status = if @word.is_empty() {
   @news else advice.on_waiting(@leg, @game)
+} else if @flaw is some(flaw) {
+  advice.on_flaw(flaw)
 } else if @hint is some(hint) and hint.word != @word and hint.word.starts_with(@word) {
   advice.on_clue(hint, @word)
 } else {
@@ -40,9 +44,13 @@ pub live status = if @word.is_empty() {
 
 pub fn set_typed(text: Str) { @typed = text }
 
-pub fn add_letter(letter: Str) { @typed = words.tidy(@word + letter) }
+pub fn add_character(character: Str) { set_typed(@typed + character) }
 
-pub fn erase_letter() { @typed = @word.first_bytes(max(@word.size - 1, 0)) }
+pub fn erase_character() {
+  var last_size = 0
+  for character in unicode.graphemes(@typed) { last_size = character.size }
+  set_typed(@typed.first_bytes(@typed.size - last_size))
+}
 
 // Returns false if the word is refused, and then the status already says why, or if another tab has
 // changed the ice, and then the word is previewed afresh.

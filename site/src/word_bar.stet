@@ -1,6 +1,5 @@
 // The field that words are typed in, with the mother's breath beside it.
 import icons { Icon }
-import ./rules/words
 import ./voyage
 
 const field_id = "word"
@@ -11,13 +10,14 @@ pub fn focus_after_click(event: PointerEvent) {
   if event.click_count > 0 and not event.touch { Window.focus(field_id) }
 }
 
-// Letters go to the field wherever the focus is, so that nobody has to click back into it.
+// Typing goes to the field wherever the focus is, so that nobody has to click back into it. The
+// space bar is left to press buttons.
 pub fn catch_typing(event: KeyEvent) {
   if event.in_text_field or event.ctrl or event.meta or event.alt { return }
   if event.key == "Backspace" {
-    voyage.erase_letter()
-  } else if event.key.size == 1 and not words.tidy(event.key).is_empty() {
-    voyage.add_letter(event.key)
+    voyage.erase_character()
+  } else if event.key.char_count() == 1 and event.key != " " {
+    voyage.add_character(event.key)
   } else {
     return
   }
@@ -39,7 +39,6 @@ pub view WordForm() {
       aria-label="Word"
       aria-describedby="status"
       placeholder="Type, or tap letters"
-      maxlength={words.longest}
       autocomplete="off"
       autocapitalize="characters"
       spellcheck="false"
@@ -53,7 +52,7 @@ pub view WordForm() {
       class="ghost icon"
       aria-label="Erase a letter"
       on.click={
-        voyage.erase_letter()
+        voyage.erase_character()
         focus_after_click(event)
       }
     >

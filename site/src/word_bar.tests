@@ -72,3 +72,19 @@ test "however the field is filled it keeps all of it, and Enter cracks that word
   tab.press_in("Word", "enter")
   expect tab.texts(css(".log li")) == ["SEASONS 42"]
 }
+
+test "Erase takes off a space, or all of a character that's made of several" {
+  tab = open_game()
+  tab.paste("Word", "se\u{301}👍🏽 ")
+  for left in ["se\u{301}👍🏽", "se\u{301}", "s", "", ""] {
+    tab.click("Erase a letter")
+    expect tab.value("Word") == left
+  }
+}
+
+test "the space bar presses a button, and types nothing" {
+  tab = open_game()
+  tab.type("Word", "seas")
+  tab.press_in("Erase a letter", "space")
+  expect tab.value("Word") == "sea"
+}

@@ -12,19 +12,52 @@ pub fn is_word(word: Str) -> Bool {
   word.bytes.all(letter => letter is 'A'..='Z') and list.contains("\n{word.lower_ascii()}\n")
 }
 
-// What's left of some typing that could be part of a word, in capitals.
-pub fn tidy(typed: Str) -> Text {
+const space = ascii_set(" ")
+
+// The word that some typing stands for. Only its case and the spaces round it are changed.
+pub fn from_typing(typed: Str) -> Text {
+  claim any start in 0..=typed.size - result.size {
+    result.bytes == typed.bytes[start..start + result.size].upper_ascii()
+      and every i, byte in typed.bytes { start <= i < start + result.size or byte == ' ' }
+  }
+
+  claim result.bytes.first() != ' ' and result.bytes.last() != ' '
+
+  typed.trim_chars(space).upper_ascii()
+}
+
+pub type Flaw = not_letters | too_long
+
+// Why this can't be a word or the start of one, whatever is on the ice.
+pub fn flaw(word: Str) -> Flaw? {
+  spec is_letters = every letter in word.bytes { letter is 'A'..='Z' }
+  claim match result {
+    some(:not_letters) => not is_letters
+    some(:too_long) => is_letters and word.size >= 8
+    none => is_letters and word.size <= 7
+  }
+
+  // The page cracks a word by saving it, so it has to read back as itself.
+  claim if result is none { tidy(word) == word }
+
+  if not word.bytes.all(letter => letter is 'A'..='Z') { return :not_letters }
+  if word.size > longest { return :too_long }
+  none
+}
+
+// The letters that a saved word is played as. This drops characters, so it isn't for typing.
+pub fn tidy(saved: Str) -> Text {
   claim result.size <= longest and every letter in result.bytes { letter is 'A'..='Z' }
-  spec letters = typed.upper_ascii().bytes.filter(letter => letter is 'A'..='Z')
+  spec letters = saved.upper_ascii().bytes.filter(letter => letter is 'A'..='Z')
   claim result.bytes == letters[..min(letters.size, longest)]
 
   // So a word that has been played reads back from the logbook as itself.
-  claim if typed.size <= longest and typed.bytes.all(letter => letter is 'A'..='Z') {
-    result == typed
+  claim if saved.size <= longest and saved.bytes.all(letter => letter is 'A'..='Z') {
+    result == saved
   }
 
   var word = ""
-  for letter in typed.upper_ascii().bytes {
+  for letter in saved.upper_ascii().bytes {
     if letter is 'A'..='Z' and word.size < longest { word.push(letter) }
   }
 

@@ -9,6 +9,9 @@ expect is_word("ICE") and is_word("WHALES") and is_word("BOWHEAD")
 expect not is_word("") and not is_word("WHAL") and not is_word("HALEB") and not is_word("AT")
 expect not is_word("ice") and not is_word("ICE\nICEBERG")
 
+expect from_typing("  Sea s ") == "SEA S" and from_typing("   ") == ""
+expect from_typing("\tpaté") == "\tPATé"
+
 expect tidy(" b0w-héad") == "BWHAD"
 expect tidy("migration") == "MIGRATI"
 
