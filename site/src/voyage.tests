@@ -198,6 +198,32 @@ test "saved words that can't be played are dropped, and the game goes on" {
   expect log(tab) == [] and status_line(tab).ends_with("Try SEAS.")
 }
 
+const damage_notice = "Some saved progress couldn't be read."
+
+test "a damaged best score is dropped, and the rest outlasts the next save" {
+  set_time_limit(120s)
+  best = each(`"x"`, "-5", "0", "1.5")
+  anadyr = `"anadyr":{"words":["CLAM","TALENT"],"best":47}`
+  bering = `"bering":{"words":["SLUSH"],"best":BEST}`.replace("BEST", best)
+  tab = open_game(saved: `{"leg":"bering","entries":{` + "{anadyr},{bering}}}")
+  expect tab.texts(css("hgroup b")) == ["Bering Strait"] and log(tab) == ["SLUSH 26"]
+  expect tab.is_visible("Bering Strait, 0 stars") and status_line(tab) == damage_notice
+  spell(tab, "aura")
+  tab.reload()
+  expect log(tab) == ["SLUSH 26", "AURA 16"] and status_line(tab).starts_with("The calf can swim")
+  expect words_on(tab, "Gulf of Anadyr, 3 stars") == ["CLAM", "TALENT"]
+}
+
+test "damaged words leave their leg's stars, and a damaged choice of leg is the first" {
+  tab = open_game(
+    saved: `{"leg":"nowhere","entries":{"anadyr":{"words":7,"best":47},"bering":{"words":["SLUSH"]}}}`
+  )
+  expect tab.texts(css("hgroup b")) == ["Gulf of Anadyr"] and log(tab) == []
+  expect tab.is_visible("Gulf of Anadyr, 3 stars") and status_line(tab) == damage_notice
+  tab.click("Bering Strait, 0 stars")
+  expect log(tab) == ["SLUSH 26"]
+}
+
 fn ask_for_hint(tab: BrowserTab) {
   tab.click("Hint")
   wait(100ms)
