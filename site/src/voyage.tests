@@ -224,6 +224,53 @@ test "damaged words leave their leg's stars, and a damaged choice of leg is the 
   expect log(tab) == ["SLUSH 26"]
 }
 
+fn full_book() -> Logbook {
+  var full = Logbook { leg: :bering }
+  full.entries["anadyr"] = logbook.Entry { words: ["SEA"], best: 47 }
+  full.entries["bering"] = logbook.Entry { words: ["SLUSH"], best: 180 }
+  full
+}
+
+// The path to each value of the full book, with what should be left if that one is damaged.
+fn losses() -> List<(List<Text>, Logbook)> {
+  full = full_book()
+  var all: List<(List<Text>, Logbook)> = [
+    (["leg"], Logbook { ..full, leg: :anadyr }),
+    (["entries"], Logbook { leg: :bering }),
+  ]
+
+  for name, entry in full.entries {
+    var left = copy full
+    left.entries[name] = logbook.Entry { best: entry.best }
+    all.push((["entries", name, "words"], left))
+    left.entries[name] = logbook.Entry { words: entry.words }
+    all.push((["entries", name, "best"], left))
+    left.entries[name] = logbook.Entry {}
+    all.push((["entries", name], left))
+  }
+
+  all
+}
+
+test "whichever saved value is damaged, the page says so, and saves all the others again" {
+  set_time_limit(120s)
+  junk = json.parse(each(`"x"`, "-5", `["SEA",7]`)).tree()
+  tab = open_game()
+  for (path, left) in losses() {
+    var damaged = json.parse(json.encode(full_book())).tree()
+    expect damaged.put_at(path.map(name => name[..]), junk)
+    tab.store(:local, "logbook", damaged.json(), is_heard: false)
+    tab.reload()
+    expect (path, tab.texts(css("hgroup b"))) == (path, ["{left.leg.title}"])
+    expect (path, status_line(tab)) == (path, damage_notice)
+    tab.click("Icy Cape, 0 stars")
+    kept = json.decode<Logbook>(tab.stored(:local, "logbook") else "")
+    for other in Leg.all {
+      expect (path, kept.entry(other)) == (path, left.entry(other))
+    }
+  }
+}
+
 fn ask_for_hint(tab: BrowserTab) {
   tab.click("Hint")
   wait(100ms)
