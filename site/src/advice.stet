@@ -94,6 +94,10 @@ pub fn changed_elsewhere() -> Advice {
   Advice { text: "Another tab has changed this crossing. Here it is as it stands." }
 }
 
+pub fn damaged() -> Advice {
+  Advice { text: "Some saved progress couldn't be read.", tone: :bad }
+}
+
 // With less than this, few words are within the mother's means.
 const low_breath = 12
 

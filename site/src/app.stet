@@ -13,7 +13,13 @@ import ./word_bar { BreathMeter, WordForm }
 view Page() {
   live shows_card = voyage.game.has_arrived() and show.breakup is none
 
-  <div class="game dark" on.keydown={word_bar.catch_typing(event)}>
+  // Pressing any button makes a click, whether by mouse, finger or key.
+  <div
+    class="game dark"
+    role="presentation"
+    on.keydown={word_bar.catch_typing(event)}
+    on.click={voyage.dismiss_damage()}
+  >
     <header>
       <hgroup>
         <h1>"Cracking Words in the Ice"</h1>

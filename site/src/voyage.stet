@@ -6,10 +6,21 @@ import ./advice { Advice }
 import ./rules/hints { Hint }
 import ./rules/legs { Leg }
 import ./rules/logbook { Logbook }
+import ./rules/salvage
 import ./rules/words
 import ./show
 
-live saved = storage.slot("logbook", Logbook {}, on.outside_change: forget_last_word())
+const storage_key = "logbook"
+
+live saved = storage.slot(
+  storage_key,
+  Logbook {},
+  from_text: salvage.read_logbook,
+  on.outside_change: catch_up(),
+)
+
+// Whether to say that some progress couldn't be read, which lasts until the player types or acts.
+var reports_damage = finds_damage()
 
 pub live book = @saved.value
 pub live leg = @book.leg
@@ -32,7 +43,9 @@ pub live has_just_arrived = @game.has_arrived() and @news is not none
 // The hint for the ice as it is now, once one has been asked for.
 var hint: Hint? = none
 
-pub live status = if @word.is_empty() {
+pub live status = if @reports_damage {
+  advice.damaged()
+} else if @word.is_empty() {
   @news else advice.on_waiting(@leg, @game)
 } else if @flaw is some(flaw) {
   advice.on_flaw(flaw)
@@ -42,7 +55,12 @@ pub live status = if @word.is_empty() {
   advice.on_typing(@game, @word, @plan)
 }
 
-pub fn set_typed(text: Str) { @typed = text }
+pub fn dismiss_damage() { @reports_damage = false }
+
+pub fn set_typed(text: Str) {
+  @typed = text
+  dismiss_damage()
+}
 
 pub fn add_character(character: Str) { set_typed(@typed + character) }
 
@@ -110,7 +128,17 @@ fn record(chosen: Leg, seen: [Text], all_words: [Text]) -> Bool {
   is_recorded
 }
 
+fn finds_damage() -> Bool {
+  Storage.get(:local, storage_key) is some(text) and salvage.is_damaged(text)
+}
+
+fn catch_up() {
+  forget_last_word()
+  @reports_damage = finds_damage()
+}
+
 fn forget_last_word() {
+  dismiss_damage()
   @news = none
   @hint = none
   give_clue.stop()

@@ -195,7 +195,9 @@ test "saved words that can't be played are dropped, and the game goes on" {
   expect log(tab) == ["SEA 12", "SEAS 7"]
   tab.store(:local, "logbook", "not a logbook")
   tab.reload()
-  expect log(tab) == [] and status_line(tab).ends_with("Try SEAS.")
+  expect log(tab) == [] and status_line(tab) == damage_notice
+  tab.press_in("Word", "escape")
+  expect status_line(tab).ends_with("Try SEAS.")
 }
 
 const damage_notice = "Some saved progress couldn't be read."
@@ -269,6 +271,55 @@ test "whichever saved value is damaged, the page says so, and saves all the othe
       expect (path, kept.entry(other)) == (path, left.entry(other))
     }
   }
+}
+
+type Act = typing | enter | hint | undo | sound | arrow_key
+
+test "the notice of damage stays until the player types or acts, and doesn't come back" {
+  set_time_limit(120s)
+  tab = open_game(saved: `{"entries":{"anadyr":{"words":["SEA"],"best":0}}}`)
+  wait(2s)
+  expect status_line(tab) == damage_notice
+  match each(Act.all) {
+    :typing => tab.type("Word", " ")
+    :enter => tab.press("enter")
+    :hint => ask_for_hint(tab)
+    :undo => tab.click("Undo")
+    :sound => tab.click("Sound")
+    :arrow_key => tab.press_in("Gulf of Anadyr, 0 stars", "right")
+  }
+
+  expect status_line(tab) != damage_notice
+  tab.press_in("Word", "escape")
+  expect status_line(tab) != damage_notice
+}
+
+test "damage that's done while the page is open is reported too" {
+  tab = open_game()
+  spell(tab, "sea")
+  tab.type("Word", "mat")
+  tab.store(:local, "logbook", `{"leg":7}`)
+  expect status_line(tab) == damage_notice and tab.value("Word") == "mat"
+  tab.store(:local, "logbook", none)
+  expect status_line(tab).starts_with("MAT takes")
+}
+
+test "an open page keeps its progress if the saved text is ruined, and saves it again" {
+  tab = open_game()
+  spell(tab, "sea")
+  tab.store(:local, "logbook", "not a logbook")
+  spell(tab, "mat")
+  tab.reload()
+  expect log(tab) == ["SEA 12", "MAT 17"]
+}
+
+test "a tab that missed some damage saves all the rest with its own word" {
+  tab = open_game()
+  progress = `{"entries":{"bering":{"words":["SLUSH"],"best":"x"}}}`
+  tab.store(:local, "logbook", progress, is_heard: false)
+  spell(tab, "sea")
+  tab.reload()
+  expect log(tab) == ["SEA 12"] and words_on(tab, "Bering Strait, 0 stars") == ["SLUSH"]
 }
 
 fn ask_for_hint(tab: BrowserTab) {
