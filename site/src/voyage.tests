@@ -200,6 +200,14 @@ test "saved words that can't be played are dropped, and the game goes on" {
   expect status_line(tab).ends_with("Try SEAS.")
 }
 
+test "a saved crossing stops before a slur with no message, and keeps its stars" {
+  tab = open_game(saved: `{"entries":{"anadyr":{"words":["SEA","PAPIST","SEAS"],"best":47}}}`)
+  expect log(tab) == ["SEA 12"] and breath(tab) == "Breath 48 of 60"
+  expect status_line(tab).starts_with("The calf can swim")
+  spell(tab, "seas")
+  expect log(tab) == ["SEA 12", "SEAS 7"] and tab.is_visible("Gulf of Anadyr, 3 stars")
+}
+
 const damage_notice = "Some saved progress couldn't be read."
 
 test "a damaged best score is dropped, and the rest outlasts the next save" {

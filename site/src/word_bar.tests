@@ -88,3 +88,11 @@ test "the space bar presses a button, and types nothing" {
   tab.press_in("Erase a letter", "space")
   expect tab.value("Word") == "sea"
 }
+
+test "a slur is refused, and a word that was missing is previewed" {
+  tab = open_game()
+  spell(tab, "PAPIST")
+  expect status_line(tab) == "PAPIST isn't in the word list."
+  tab.type("Word", "LEAPT")
+  expect status_line(tab) == "LEAPT takes 26 breath. Ice comes loose, but no gold dot is cleared."
+}
