@@ -29,3 +29,16 @@ test "some letters are a word exactly when they're a whole line of the list" {
 
   expect found > 15
 }
+
+// Whoever adds to the list, or replaces it, has to keep these out.
+const slurs = "GIMPY GYPSTER GYPSY KRAUT LIMEY MAMMY MIDGET MONGOL NIGGARD PAPIST WHITEY"
+
+test "no word in the list begins with a slur, so none comes back as a plural or with an ending" {
+  stems =
+    slurs.lower_ascii().words().list().flat_map(slur => { ["{slur}", "{slur.trim_suffix("y")}ie"] })
+
+  expect list.lines().filter(word => stems.any(stem => word.starts_with(stem))) == []
+}
+
+expect ["GYPSUM", "MAMMAL", "MIDGE", "WHITE"].all(word => is_word(word))
+expect ["AXE", "DREAMT", "GREY", "LEAPT"].all(word => is_word(word))
