@@ -1,6 +1,8 @@
 test "every word in the list is in small letters, and of a length that can be typed" {
   words = list.lines()[1..]
-  expect words.size > 28_000
+
+  // Taking a word out cuts short any saved crossing that used it.
+  expect words.size == 27_995
   expect words.all(word => shortest <= word.size <= longest and tidy(word).lower_ascii() == word)
   expect is_word(tidy(words[0])) and is_word(tidy(words[words.size - 1]))
 }

@@ -1275,6 +1275,7 @@ awns
 awoke
 awoken
 awry
+axe
 axed
 axes
 axial
@@ -6998,6 +6999,7 @@ dream
 dreamed
 dreamer
 dreams
+dreamt
 dreamy
 drear
 dreary
@@ -9951,7 +9953,6 @@ gimp
 gimped
 gimping
 gimps
-gimpy
 gin
 ginger
 gingers
@@ -10441,6 +10442,7 @@ grep
 grepped
 greps
 grew
+grey
 gribble
 grid
 griddle
@@ -10741,10 +10743,7 @@ gym
 gymnast
 gyms
 gymslip
-gypsies
-gypster
 gypsum
-gypsy
 gyrate
 gyrated
 gyrates
@@ -13108,8 +13107,6 @@ kowtow
 kowtows
 kraal
 kraals
-kraut
-krauts
 krill
 krona
 krone
@@ -13468,6 +13465,7 @@ leaper
 leapers
 leaping
 leaps
+leapt
 learn
 learned
 learner
@@ -13744,8 +13742,6 @@ lime
 limeade
 limed
 limes
-limey
-limeys
 limier
 limiest
 liming
@@ -14437,10 +14433,8 @@ mamma
 mammal
 mammals
 mammary
-mammies
 mammon
 mammoth
-mammy
 mams
 man
 manacle
@@ -14962,8 +14956,6 @@ middles
 middy
 midge
 midges
-midget
-midgets
 midi
 midis
 midland
@@ -15317,8 +15309,6 @@ moneyed
 moneys
 monger
 mongers
-mongol
-mongols
 mongrel
 monies
 moniker
@@ -15991,7 +15981,6 @@ niff
 niffy
 niftier
 nifty
-niggard
 niggle
 niggled
 niggler
@@ -17019,8 +17008,6 @@ paperer
 papers
 papery
 papilla
-papist
-papists
 papoose
 pappies
 pappy
@@ -27272,8 +27259,6 @@ whitens
 whiter
 whites
 whitest
-whitey
-whiteys
 whither
 whiting
 whitish
