@@ -363,6 +363,20 @@ test "a mother who's out of breath gets no hint, and is pointed to Undo" {
     == "No one everyday word moves them on from here. Try two together, or Undo."
 }
 
+const no_hint = "No one everyday word moves them on from here. Try two together, or Undo."
+
+// After these words, she has too little breath to move them on.
+fn open_stuck_game() -> BrowserTab {
+  open_game(saved: `{"entries":{"anadyr":{"words":["DIM","ROAD"]}}}`)
+}
+
+test "Hint leaves the typing alone when it has no hint" {
+  tab = open_stuck_game()
+  tab.type("Word", "SEA")
+  ask_for_hint(tab)
+  expect tab.value("Word") == "SEA" and status_line(tab) == no_hint
+}
+
 test "a hint is found afresh for each leg" {
   tab = open_game()
   ask_for_hint(tab)
