@@ -377,6 +377,27 @@ test "Hint leaves the typing alone when it has no hint" {
   expect tab.value("Word") == "SEA" and status_line(tab) == no_hint
 }
 
+test "with no hint, only the message changes, whatever is typed, and until the field does" {
+  set_time_limit(120s)
+  tab = open_stuck_game()
+  for text in ["", " ", "s", " sea ", "tent", "qqq", "paté", "stations"] {
+    tab.press_in("Word", "escape")
+    tab.type("Word", text)
+    (advised, previewed) = (status_line(tab), breath(tab))
+    for _ in 0..2 {
+      ask_for_hint(tab)
+      expect (tab.value("Word"), breath(tab), status_line(tab)) == (text, previewed, no_hint)
+    }
+
+    tab.press_in("Word", "enter")
+    expect (text, status_line(tab)) == (text, no_hint)
+    tab.press_in("Crack", "s")
+    expect (text, status_line(tab)) != (text, no_hint)
+    tab.click("Erase a letter")
+    expect (text, status_line(tab)) == (text, advised)
+  }
+}
+
 test "a hint is found afresh for each leg" {
   tab = open_game()
   ask_for_hint(tab)
