@@ -43,8 +43,13 @@ pub live has_just_arrived = @game.has_arrived() and @news is not none
 // The hint for the ice as it is now, once one has been asked for.
 var hint: Hint? = none
 
+// Whether to say that there's no hint, which lasts until the field or the ice changes.
+var reports_no_hint = false
+
 pub live status = if @reports_damage {
   advice.damaged()
+} else if @reports_no_hint {
+  advice.no_hint()
 } else if @word.is_empty() {
   @news else advice.on_waiting(@leg, @game)
 } else if @flaw is some(flaw) {
@@ -58,6 +63,7 @@ pub live status = if @reports_damage {
 pub fn dismiss_damage() { @reports_damage = false }
 
 pub fn set_typed(text: Str) {
+  if text != @typed { @reports_no_hint = false }
   @typed = text
   dismiss_damage()
 }
@@ -92,8 +98,7 @@ pub action give_clue() {
     @hint = await worker.run(() => hints.find(now)) else hints.find(now)
   }
 
-  @typed = @hint?.next_clue(@word) else ""
-  if @hint is none { @news = advice.no_hint() }
+  if @hint is some(hint) { set_typed(hint.next_clue(@word)) } else { @reports_no_hint = true }
 }
 
 pub fn undo() {
@@ -141,6 +146,7 @@ fn forget_last_word() {
   dismiss_damage()
   @news = none
   @hint = none
+  @reports_no_hint = false
   give_clue.stop()
   show.cancel()
 }

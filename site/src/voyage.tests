@@ -398,6 +398,14 @@ test "with no hint, only the message changes, whatever is typed, and until the f
   }
 }
 
+test "the message that there's no hint goes when the ice changes" {
+  tab = open_stuck_game()
+  tab.type("Word", "sea")
+  ask_for_hint(tab)
+  tab.click("Undo")
+  expect status_line(tab).starts_with("SEA takes")
+}
+
 test "a hint is found afresh for each leg" {
   tab = open_game()
   ask_for_hint(tab)
