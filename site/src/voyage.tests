@@ -345,6 +345,15 @@ test "a hint comes a letter at a time, and does what it promised" {
   expect status_line(tab) == "They swim 8 dots on, and she fills her lungs."
 }
 
+test "a hint that begins with a word says what that word would do too" {
+  tab = open_game()
+  tab.click("St. Lawrence Island, 0 stars")
+  for _ in 0..3 { ask_for_hint(tab) }
+  clue = "SEA _ _ _ would move them 16 dots on. Ask again for another letter."
+  preview = "SEA takes 12 breath. It cuts nothing loose yet, but its crack will stay."
+  expect tab.value("Word") == "SEA" and status_line(tab) == "{clue} {preview}"
+}
+
 test "a hint that's still being found is dropped when the ice changes" {
   tab = open_game()
   tab.click("Hint")
