@@ -354,6 +354,21 @@ test "a hint that begins with a word says what that word would do too" {
   expect tab.value("Word") == "SEA" and status_line(tab) == "{clue} {preview}"
 }
 
+test "at each letter of each leg's hint, the page says what Enter would do just if it would crack" {
+  set_time_limit(120s)
+  start = each(Leg.all)
+  ice = start.start()
+  tab = open_game(saved: json.encode(Logbook { leg: start }))
+  loop {
+    ask_for_hint(tab)
+    (letters, message) = (tab.value("Word"), status_line(tab))
+    preview = advice.on_typing(ice, letters, ice.plan(letters)).text
+    expect (letters, message.contains(preview)) == (letters, ice.after(letters) is not none)
+    if message == preview { break }
+    expect message.starts_with("{letters} _")
+  }
+}
+
 test "a hint that's still being found is dropped when the ice changes" {
   tab = open_game()
   tab.click("Hint")
