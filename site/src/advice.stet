@@ -79,11 +79,12 @@ fn missing_letter(game: Game, word: Str) -> Char {
   Char(word.bytes.first_where(letter => not letters.has(letter)) else panic("a letter is missing"))
 }
 
-pub fn on_clue(hint: Hint, start: Str) -> Advice {
+// The start of a hint may be a word of its own, and that's the one that Enter would crack.
+pub fn on_clue(game: Game, hint: Hint, start: Str, plan: Plan?) -> Advice {
   blanks = " _".repeat(hint.word.size - start.size)
-  Advice {
-    text: "{start}{blanks} would move them {dots(hint.dots)} on. Ask again for another letter.",
-  }
+  clue = "{start}{blanks} would move them {dots(hint.dots)} on. Ask again for another letter."
+  if game.refusal(start, plan) is not none { return Advice { text: clue } }
+  Advice { text: "{clue} {on_typing(game, start, plan).text}" }
 }
 
 pub fn no_hint() -> Advice {

@@ -55,7 +55,7 @@ pub live status = if @reports_damage {
 } else if @flaw is some(flaw) {
   advice.on_flaw(flaw)
 } else if @hint is some(hint) and hint.word != @word and hint.word.starts_with(@word) {
-  advice.on_clue(hint, @word)
+  advice.on_clue(@game, hint, @word, @plan)
 } else {
   advice.on_typing(@game, @word, @plan)
 }
