@@ -104,3 +104,22 @@ test "the arrow keys go along the legs, and an old card doesn't take the focus f
   tab.press("right")
   expect tab.texts(css("hgroup b")) == ["Bering Strait"]
 }
+
+// Leaves the word that gets them across in the field.
+fn open_at_last_word(is_still: Bool) -> BrowserTab {
+  tab = open_game()
+  tab.set_reduced_motion(is_still)
+  spell(tab, "clam")
+  tab.type("Word", "talent")
+  tab
+}
+
+test "with reduced motion, a double Enter on the last word doesn't skip the card" {
+  tab = open_at_last_word(is_still: true)
+  tab.press("enter")
+  tab.press("enter")
+  expect card(tab).has("47 breath in 2 words")
+  wait(1s)
+  tab.press("enter")
+  expect tab.texts(css("hgroup b")) == ["St. Lawrence Island"]
+}
