@@ -123,3 +123,37 @@ test "with reduced motion, a double Enter on the last word doesn't skip the card
   tab.press("enter")
   expect tab.texts(css("hgroup b")) == ["St. Lawrence Island"]
 }
+
+type Slip = pressed_again | held
+
+test "the key that cracks the last word does nothing more, pressed again or held, and later goes on" {
+  set_time_limit(120s)
+  tab = open_at_last_word(is_still: each(true, false))
+  (control, key) = each(("Word", "enter"), ("Crack", "enter"), ("Crack", "space"))
+  tab.focus(control)
+  match each(Slip.all) {
+    :pressed_again => {
+      tab.press(key)
+      wait(400ms)
+      tab.press(key)
+      expect tab.count(css(".refused")) == 0
+      wait(7s)
+    }
+    // It's held for longer than the whales take to arrive.
+    :held => {
+      tab.key_down(key)
+      for _ in 0..7 {
+        wait(1s)
+        tab.key_repeat(key)
+        expect tab.count(css(".refused")) == 0
+      }
+
+      tab.key_up(key)
+      if key == "space" { wait(7s) }  // A space presses a button only when it's let go.
+    }
+  }
+
+  expect card(tab).has("47 breath in 2 words")
+  tab.press(key)
+  expect tab.texts(css("hgroup b")) == ["St. Lawrence Island"]
+}
