@@ -17,7 +17,10 @@ view Page() {
   <div
     class="game dark"
     role="presentation"
-    on.keydown={word_bar.catch_typing(event)}
+    on.keydown={
+      journey.ignore_extra_press(event)
+      word_bar.catch_typing(event)
+    }
     on.click={voyage.dismiss_damage()}
   >
     <header>

@@ -2,6 +2,7 @@
 import icons { Icon }
 import widgets/tabs
 import ./rules/legs { Leg }
+import ./show
 import ./tools { Moves }
 import ./voyage
 
@@ -41,6 +42,16 @@ view Stars(count: Int) {
       <span class.earned={star <= count}><Icon name={icons.star}/></span>
     }
   </span>
+}
+
+const double_press_seconds = 0.5
+
+// The card's button takes the focus. The key that cracked the last word would press it, if that
+// were hit twice or held, before the player had seen their stars.
+pub fn ignore_extra_press(event: KeyEvent) {
+  presses_buttons = event.key == "Enter" or (event.key == " " and not event.in_text_field)
+  is_extra = event.repeat or show.age() <= double_press_seconds
+  if voyage.has_just_arrived and presses_buttons and is_extra { event.prevent_default() }
 }
 
 pub view Arrival() {
