@@ -110,3 +110,25 @@ test "a small screen doesn't scroll sideways" {
   (width, height) = each(small_screens)
   expect not open_small_game(width, height).overflows_horizontally(css("html"))
 }
+
+fn expect_fit(tab: BrowserTab, width: Int, height: Int) {
+  // A page that could scroll would now have its header off the top.
+  tab.scroll_by(css("canvas"), 500.0, 500.0)
+  wait(200ms)
+  expect not tab.overflows_horizontally(css("html"))
+  for box in tab.bounding_boxes(css(".game > :is(header, main, footer), #status, input, button")) {
+    expect box.x >= 0.0 and box.x + box.width <= F64(width)
+    expect box.y >= 0.0 and box.y + box.height <= F64(height)
+  }
+
+  canvas = tab.bounding_box(css("canvas"))
+  others = tab.bounding_boxes(css(".game > :not(main), main > :not(.board), #status"))
+  expect not others.any(other => other.overlaps(canvas))
+}
+
+test "at 568 by 320 the whole game fits, before a word and after it" {
+  tab = open_small_game(568, 320)
+  expect_fit(tab, 568, 320)
+  spell(tab, "seas")
+  expect_fit(tab, 568, 320)
+}
