@@ -132,3 +132,25 @@ test "at 568 by 320 the whole game fits, before a word and after it" {
   spell(tab, "seas")
   expect_fit(tab, 568, 320)
 }
+
+// These are on both sides of each width and height at which the layout changes.
+const window_widths = [568, 639, 640, 760, 761, 1000, 1001]
+const window_heights = [320, 480, 481]
+
+test "the game fits every window, even with the longest title and the longest kind of message" {
+  set_time_limit(120s)
+  tab = open_game()
+  tab.click("St. Lawrence Island, 0 stars")
+  for _ in 0..3 {
+    tab.click("Hint")
+    wait(100ms)
+  }
+
+  expect status_line(tab).size > 135
+  windows = window_widths.flat_map(width => window_heights.map(height => (width, height)))
+  for (width, height) in windows + small_screens {
+    tab.resize(width, height)
+    expect_fit(tab, width, height)
+    expect tab.bounding_box(css("canvas")).height > 0.45 * F64(height)
+  }
+}
