@@ -15,7 +15,7 @@ dialog { border-color: #1d3d55; background: var(--night) }
 
 .game {
   display: grid;
-  grid-template: auto minmax(14rem, 1fr) auto / minmax(0, 1fr);
+  grid-template: auto minmax(12rem, 1fr) auto / minmax(0, 1fr);
   height: 100dvh;
   background: var(--night);
 }
@@ -77,11 +77,20 @@ main > .board { position: relative }
 }
 
 /* A phone on its side has no height to spare. */
-@media (max-height: 480px) and (min-width: 640px) {
+@media (max-height: 480px) and (min-width: 560px) {
   .game { grid-template-rows: auto minmax(9rem, 1fr) auto }
   .game > header { grid-template: "title legs options" / minmax(0, 1fr) auto auto; padding-block: 0.1rem }
   .game > footer { grid-template: "status status status" "breath word tools" / 10rem minmax(0, 1fr) auto; gap: 0.1rem 1rem; padding-block: 0.15rem 0.3rem }
   h1 { font-size: 1rem }
   #status { min-height: 0; font-size: 0.85rem }
   .log { display: none }
+}
+
+/* A small one has no width to spare either, so only a screen reader gets the game's name. */
+@media (max-height: 480px) and (560px <= width < 640px) {
+  .game > header { column-gap: 0.4rem }
+  .game > footer { grid-template-columns: 8rem minmax(0, 1fr) auto; column-gap: 0.5rem }
+  h1 { position: absolute; clip-path: inset(50%) }
+  hgroup p { flex-direction: column; gap: 0 }
+  #status { min-height: 2.5em }
 }

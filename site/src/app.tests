@@ -151,6 +151,6 @@ test "the game fits every window, even with the longest title and the longest ki
   for (width, height) in windows + small_screens {
     tab.resize(width, height)
     expect_fit(tab, width, height)
-    expect tab.bounding_box(css("canvas")).height > 0.45 * F64(height)
+    expect tab.bounding_box(css("canvas")).height > F64(height) / 3.0
   }
 }

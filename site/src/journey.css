@@ -96,3 +96,11 @@ p { margin: 0 }
 @media (max-width: 700px) {
   .arrival { inset: auto 0.75rem 0.5rem; translate: none; width: auto; padding: 1rem 1rem 0 }
 }
+
+@media (max-height: 480px) and (560px <= width < 640px) {
+  nav :global([role="tab"]) { width: 2.2rem }
+  .arrival { gap: 0.2rem; padding-top: 0.6rem }
+  .arrival .stars { font-size: 1.5rem }
+  h2, .score { font-size: 1.05rem }
+  .choices { padding-bottom: 0.5rem }
+}

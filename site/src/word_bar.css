@@ -43,3 +43,12 @@ button { align-self: center }
 @media (max-height: 480px) {
   input, .crack { height: 2.4rem }
 }
+
+@media (max-height: 480px) and (560px <= width < 640px) {
+  .word { gap: 0.2rem }
+  input { padding-inline: 0.3rem; font-size: 1.1rem; letter-spacing: 0.08em }
+  input::placeholder { font-size: 0.8rem }
+  .crack { padding-inline: 0.7rem; font-size: 0.95rem }
+  .breath p { font-size: 0.78rem }
+  .breath b { font-size: 1rem }
+}
