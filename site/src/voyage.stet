@@ -76,8 +76,8 @@ pub fn erase_character() {
   set_typed(@typed.first_bytes(@typed.size - last_size))
 }
 
-// Returns false if the word is refused, and then the status already says why, or if another tab has
-// changed the ice, and then the word is previewed afresh.
+// Returns false if the word is refused, or if another tab has changed the ice, and then the word is
+// previewed afresh.
 pub fn crack() -> Bool {
   if not @can_crack { return false }
   before = @game
