@@ -96,3 +96,10 @@ test "a slur is refused, and a word that was missing is previewed" {
   tab.type("Word", "LEAPT")
   expect status_line(tab) == "LEAPT takes 26 breath. Ice comes loose, but no gold dot is cleared."
 }
+
+test "GIMP is refused on the leg that has its letters" {
+  tab = open_game()
+  tab.click("Bering Strait, 0 stars")
+  spell(tab, "GIMP")
+  expect status_line(tab) == "GIMP isn't in the word list." and tab.count(css(".log li")) == 0
+}

@@ -2,7 +2,7 @@ test "every word in the list is in small letters, and of a length that can be ty
   words = list.lines()[1..]
 
   // Taking a word out cuts short any saved crossing that used it.
-  expect words.size == 27_995
+  expect words.size == 27_991
   expect words.all(word => shortest <= word.size <= longest and tidy(word).lower_ascii() == word)
   expect is_word(tidy(words[0])) and is_word(tidy(words[words.size - 1]))
 }
@@ -33,7 +33,7 @@ test "some letters are a word exactly when they're a whole line of the list" {
 }
 
 // Whoever adds to the list, or replaces it, has to keep these out.
-const slurs = "GIMPY GYPSTER GYPSY KRAUT LIMEY MAMMY MIDGET MONGOL NIGGARD PAPIST WHITEY"
+const slurs = "GIMP GYPSTER GYPSY KRAUT LIMEY MAMMY MIDGET MONGOL NIGGARD PAPIST WHITEY"
 
 test "no word in the list begins with a slur, so none comes back as a plural or with an ending" {
   stems =

@@ -9949,10 +9949,6 @@ gimlets
 gimme
 gimmes
 gimmick
-gimp
-gimped
-gimping
-gimps
 gin
 ginger
 gingers
