@@ -1,7 +1,8 @@
 // The canvas, and the loop that draws it.
 import browser
+import page
 import ./picture/brush { Brush }
-import ./picture/camera { Camera }
+import ./picture/camera { Camera, turns_in }
 import ./picture/preview { Preview }
 import ./picture/scene { Scene, Shot }
 import ./picture/shapes
@@ -32,6 +33,11 @@ pub view Board() {
   </div>
 }
 
+fn camera_for(width: F64, height: F64) -> Camera {
+  whole = page.rect(".game") else panic("the board is drawn inside the game")
+  Camera { width, height, is_turned: turns_in(whole.width, whole.height) }
+}
+
 fn tap(event: PointerEvent) {
   if letter_under(event) is some(letter) { voyage.add_character("{Char(letter)}") }
   word_bar.focus_after_click(event)
@@ -41,7 +47,7 @@ fn tap(event: PointerEvent) {
 const tap_radius = 28.0
 
 fn letter_under(event: PointerEvent) -> u8? {
-  camera = Camera { width: event.width, height: event.height }
+  camera = camera_for(event.width, event.height)
   pointer = Vector { x: event.x, y: event.y }
   distances = voyage.game.spots()
     .map(spot => ((camera.to_screen(shapes.position(spot.node)) - pointer).length(), spot.letter))
@@ -70,7 +76,7 @@ fn animate(canvas: HTMLCanvasElement) {
 
 // Gives the canvas a pixel for each of the screen's, up to a point where more wouldn't show.
 fn fitted_brush(canvas: HTMLCanvasElement, pen: CanvasRenderingContext2D) -> Brush {
-  camera = Camera { width: F64(canvas.client_width), height: F64(canvas.client_height) }
+  camera = camera_for(F64(canvas.client_width), F64(canvas.client_height))
   sharpness = min(window.device_pixel_ratio, 2.0)
   width = (camera.width * sharpness).to_int_clamped(1, 16384)
   height = (camera.height * sharpness).to_int_clamped(1, 16384)

@@ -30,7 +30,8 @@ fn look_at(tab: BrowserTab, x: F64, y: F64) -> Look {
 // The page's own position of a point, for marks that are too small to find by `pixel_of`.
 fn color_near(tab: BrowserTab, point: Vector) -> TestColor {
   box = tab.bounding_box(css("canvas"))
-  pixel = Camera { width: box.width, height: box.height }.to_screen(point)
+  camera = Camera { width: box.width, height: box.height, is_turned: box.height > box.width }
+  pixel = camera.to_screen(point)
   tab.color_at(css("canvas"), pixel.x, pixel.y)
 }
 
@@ -313,4 +314,24 @@ test "Undo stops the show, so a slab that's put back never drifts" {
   wait(1400ms)
   trail = shapes.crack_points(lattice.line(Node { x: 22, y: 8 }, Node { x: 31, y: 11 }))
   expect color_near(tab, trail[6]).r > 185
+}
+
+// The shores are at the canvas's sides when the chart is turned, and otherwise the sea is.
+fn lies_upright(tab: BrowserTab) -> Bool {
+  wait(400ms)
+  box = tab.bounding_box(css("canvas"))
+  look_of(tab.color_at(css("canvas"), box.width - 2.0, box.height * 0.35)) != :water
+}
+
+test "no message turns the chart, where the canvas is nearly square" {
+  set_time_limit(120s)
+  (width, height, is_upright) = each((360, 640, true), (320, 568, false), (320, 600, true))
+  tab = open_still_game()
+  tab.resize(width, height)
+  tab.click("St. Lawrence Island, 0 stars")
+  expect lies_upright(tab) == is_upright
+  for press in 1..=6 {
+    tab.click("Hint")
+    expect (press, lies_upright(tab)) == (press, is_upright)
+  }
 }
