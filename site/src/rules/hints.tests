@@ -1,7 +1,12 @@
+import crc
 import ./legs { Leg }
 import ./words
 
 expect familiar.upper_ascii().words().all(word => words.is_word(word))
+
+// The numbered ice's pars rest on these words. Before you change them or this sum, see that
+// slow/check_every_ice.stet still passes.
+expect crc.crc32(0, familiar) == 3774625470
 
 test "hints alone get the whales across every leg" {
   set_time_limit(120s)
