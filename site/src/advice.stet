@@ -2,19 +2,23 @@
 import ./rules/game { Game, Plan, Refusal }
 import ./rules/hints { Hint }
 import ./rules/legs { Leg }
+import ./rules/passages { Passage }
 import ./rules/words { Flaw }
 
 pub type Tone = plain | good | bad
 pub data Advice { text: Text, tone: Tone = :plain }
 
-pub fn on_waiting(leg: Leg, game: Game) -> Advice {
+pub fn on_waiting(passage: Passage, game: Game) -> Advice {
   if game.has_arrived() { return across() }
-  Advice {
-    text: if game.spent == 0 {
-      opening(leg)
-    } else {
-      "The calf can swim as far as the gold dots. Open a pool on one of them."
-    },
+  if game.spent > 0 {
+    return Advice { text: "The calf can swim as far as the gold dots. Open a pool on one of them." }
+  }
+
+  match passage {
+    :leg(leg) => Advice { text: opening(leg) }
+    :ice(_) => Advice {
+      text: "Fresh ice. Spell a ring round a gold dot, so that the calf can breathe.",
+    }
   }
 }
 

@@ -27,15 +27,17 @@ view Page() {
       <hgroup>
         <h1>"Cracking Words in the Ice"</h1>
         <p>
-          <b>{voyage.leg.title}</b>
-          <span class="tally">"{voyage.game.spent} breath spent, par {voyage.leg.par}"</span>
+          <b>{voyage.passage.title()}</b>
+          <span class="tally">"{voyage.game.spent} breath spent, par {voyage.passage.par()}"</span>
         </p>
       </hgroup>
       <LegPicker/>
       <Options/>
     </header>
     <main>
-      <tabs.Panel id="legs" class="board"><Board key={voyage.leg}/></tabs.Panel>
+      <tabs.Panel id="legs" class="board" aria-label={voyage.passage.title()}>
+        <Board key={voyage.passage}/>
+      </tabs.Panel>
       <div class="log">
         if not @shows_card { <Moves moves={voyage.moves}/> }
       </div>

@@ -93,7 +93,7 @@ test "nothing lies over the ice during a crossing, however long that is, in any 
   set_time_limit(120s)
   played = long_crossing.words().list().map(word => "{word}")[..each(1, 39)]
   var book = Logbook { leg: :bathurst }
-  expect book.record(:bathurst, [], played)
+  expect book.record(:leg(:bathurst), [], played)
   tab = open_game()
   tab.store(:local, "logbook", json.encode(book))
   expect tab.count(css(".log li")) == played.size

@@ -2,6 +2,7 @@
 import icons { Icon }
 import widgets/tabs
 import ./rules/legs { Leg }
+import ./rules/passages { Passage }
 import ./show
 import ./tools { Moves }
 import ./voyage
@@ -11,22 +12,24 @@ pub view LegPicker() {
     <tabs.Tabs
       id="legs"
       aria-label="Legs of the migration"
-      items={Leg.all}
-      selected={voyage.leg}
+      items={Leg.all.map(leg => Passage.leg(leg))}
+      selected={voyage.passage}
       on.select={voyage.go_to(value)}
     >
-      view label(leg) { <Bead leg={leg}/> }
+      view label(passage) {
+        if passage is :leg(leg) { <Bead leg={leg}/> }
+      }
     </tabs.Tabs>
   </nav>
 }
 
 view Bead(leg: Leg) {
-  live stars = voyage.book.stars(leg)
+  live stars = voyage.book.stars(:leg(leg))
 
   <span
     class="stop"
     class.crossed={@stars > 0}
-    class.current={leg == voyage.leg}
+    class.current={voyage.passage == :leg(leg)}
     role="img"
     aria-label="{leg.title}, {@stars.with_noun("star", "stars")}"
     data-tip={leg.title}
@@ -55,44 +58,53 @@ pub fn ignore_extra_press(event: KeyEvent) {
 }
 
 pub view Arrival() {
-  live leg = voyage.leg
+  live passage = voyage.passage
   live spent = voyage.game.spent
 
   <section class="arrival" aria-labelledby="arrival-title">
-    <Stars count={@leg.stars(@spent)}/>
-    <h2 id="arrival-title">{headline(@leg)}</h2>
+    <Stars count={@passage.stars(@spent)}/>
+    <h2 id="arrival-title">{headline(@passage)}</h2>
     <p class="score">"{@spent} breath in {voyage.moves.size.with_noun("word", "words")}"</p>
     <Moves moves={voyage.moves}/>
     <p class="goal">
-      {verdict(@leg, @spent)}
-      if voyage.book.entry(@leg).best is some(best) and best < @spent { " Your best is {best}." }
+      {verdict(@passage, @spent)}
+      if voyage.book.entry(@passage).best is some(best) and best < @spent {
+        " Your best is {best}."
+      }
     </p>
-    <p class="lore">{lore(@leg)}</p>
-    if @leg.next() is none {
+    if @passage is :leg(leg) { <p class="lore">{lore(leg)}</p> }
+    if @passage == :leg(:bathurst) {
       <p class="total">
-        "You have {Leg.all.sum(other => voyage.book.stars(other))} of the migration's {3 * Leg.all.size} stars."
+        "You have {Leg.all.sum(other => voyage.book.stars(:leg(other)))} of the migration's {3 * Leg.all.size} stars."
       </p>
     }
     <div class="choices">
-      if @leg.next() is some(next) {
-        <button class="primary" autofocus={voyage.has_just_arrived} on.click={voyage.go_to(next)}>
+      if @passage is :leg(leg) and leg.next() is some(next) {
+        <button
+          class="primary"
+          autofocus={voyage.has_just_arrived}
+          on.click={voyage.go_to(:leg(next))}
+        >
           "On to {next.title}"
         </button>
       }
-      <button class="ghost" on.click={voyage.start_over(@leg, voyage.played)}>"Cross again"</button>
+      <button class="ghost" on.click={voyage.start_over(@passage, voyage.played)}>
+        "Cross again"
+      </button>
     </div>
   </section>
 }
 
-fn headline(leg: Leg) -> Text {
-  if leg.next() is none { "Summer waters at last" } else { "{leg.title} is behind them" }
+fn headline(passage: Passage) -> Text {
+  if passage == :leg(:bathurst) { return "Summer waters at last" }
+  "{passage.title()} is behind them"
 }
 
-fn verdict(leg: Leg, spent: Int) -> Text {
-  match leg.stars(spent) {
-    3 => "That's within the par of {leg.par}."
-    2 => "Cross in {leg.par} for a third star."
-    else => "Cross in {leg.fair()} for a second star."
+fn verdict(passage: Passage, spent: Int) -> Text {
+  match passage.stars(spent) {
+    3 => "That's within the par of {passage.par()}."
+    2 => "Cross in {passage.par()} for a third star."
+    else => "Cross in {passage.fair()} for a second star."
   }
 }
 

@@ -71,7 +71,7 @@ test "the last card adds up every leg's stars, and crossing again leaves them al
   expect tab.texts(css(".log li")) == ["SEA 12"]
 }
 
-expect verdict(:anadyr, 106) == "Cross in 105 for a second star."
+expect verdict(:leg(:anadyr), 106) == "Cross in 105 for a second star."
 
 test "each leg keeps its own cracks, and leaving one in mid-show leaves nothing behind" {
   tab = open_game()

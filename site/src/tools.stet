@@ -42,12 +42,18 @@ pub view Tools() {
 }
 
 fn ask_to_start_over() {
-  // Another tab may go to a different leg, or play on, while the question is open.
-  leg = voyage.leg
+  // Another tab may go to a different passage, or play on, while the question is open.
+  passage = voyage.passage
   seen = voyage.played
   detail = "Its ice freezes back, and your best score is kept."
-  if await dialog.confirm("Start this leg over?", detail: detail, accept: "Refreeze") {
-    voyage.start_over(leg, seen)
+  question = if passage is :leg(_) {
+    "Start this leg over?"
+  } else {
+    "Start {passage.title()} over?"
+  }
+
+  if await dialog.confirm(question, detail: detail, accept: "Refreeze") {
+    voyage.start_over(passage, seen)
   }
 }
 

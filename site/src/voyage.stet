@@ -4,8 +4,8 @@ import unicode
 import worker
 import ./advice { Advice }
 import ./rules/hints { Hint }
-import ./rules/legs { Leg }
 import ./rules/logbook { Logbook }
+import ./rules/passages { Passage }
 import ./rules/salvage
 import ./rules/words
 import ./show
@@ -23,9 +23,9 @@ live saved = storage.slot(
 var reports_damage = finds_damage()
 
 pub live book = @saved.value
-pub live leg = @book.leg
-pub live played = @book.entry(@leg).words
-live crossing = logbook.replay(@leg, @played)
+pub live passage = @book.chosen()
+pub live played = @book.entry(@passage).words
+live crossing = logbook.replay(@passage, @played)
 pub live game = @crossing.game
 pub live moves = @crossing.moves
 
@@ -51,7 +51,7 @@ pub live status = if @reports_damage {
 } else if @reports_no_hint {
   advice.no_hint()
 } else if @word.is_empty() {
-  @news else advice.on_waiting(@leg, @game)
+  @news else advice.on_waiting(@passage, @game)
 } else if @flaw is some(flaw) {
   advice.on_flaw(flaw)
 } else if @hint is some(hint) and hint.word != @word and hint.word.starts_with(@word) {
@@ -82,7 +82,7 @@ pub fn crack() -> Bool {
   if not @can_crack { return false }
   before = @game
   stops = @plan?.stops else panic("a word that can be cracked has a plan")
-  if not record(@leg, @played, @moves.map(move => move.word) + [@word]) { return false }
+  if not record(@passage, @played, @moves.map(move => move.word) + [@word]) { return false }
   @typed = ""
   @news = advice.on_cracking(before, @game)
   show.begin(before, @game, stops)
@@ -103,28 +103,28 @@ pub action give_clue() {
 
 pub fn undo() {
   last = @moves.last() else return
-  if not record(@leg, @played, @moves[..@moves.size - 1].map(move => move.word)) { return }
+  if not record(@passage, @played, @moves[..@moves.size - 1].map(move => move.word)) { return }
   @news = Advice { text: "{last.word} is taken back." }
 }
 
 // `seen` is what `played` was when the player chose to clear it.
-pub fn start_over(chosen: Leg, seen: [Text]) {
+pub fn start_over(chosen: Passage, seen: [Text]) {
   _ = record(chosen, seen, [])
   @typed = ""
 }
 
-pub fn go_to(next: Leg) {
-  if next == @leg { return }
-  @saved.change(it => it.leg = next)
+pub fn go_to(next: Passage) {
+  if next == @passage { return }
+  @saved.change(it => it.choose(next))
   @typed = ""
   forget_last_word()
 }
 
 // A tab that was frozen hasn't heard what the others saved, and only finds out here.
-fn record(chosen: Leg, seen: [Text], all_words: [Text]) -> Bool {
-  showing = @leg
+fn record(chosen: Passage, seen: [Text], all_words: [Text]) -> Bool {
+  showing = @passage
   is_recorded = @saved.change(it => {
-    it.leg = showing
+    it.choose(showing)
     it.record(chosen, seen, all_words)
   })
 

@@ -1,6 +1,7 @@
 import json
 import test_tabs { BrowserTab, css, wait }
 import ./helpers { breath, open_game, spell, status_line }
+import ./rules/legs { Leg }
 
 with test_tabs
 
@@ -152,7 +153,7 @@ test "nothing that a tab does replaces words that it never showed, or takes it t
   if change == :start_over { tab.click("Start over") }
 
   var theirs = Logbook { leg: other_leg }
-  expect theirs.record(:anadyr, [], unseen.words().list().map(word => "{word}"))
+  expect theirs.record(:leg(:anadyr), [], unseen.words().list().map(word => "{word}"))
   tab.store(:local, "logbook", json.encode(theirs), is_heard: false)
   match change {
     :crack => spell(tab, "tent")
@@ -276,7 +277,7 @@ test "whichever saved value is damaged, the page says so, and saves all the othe
     tab.click("Icy Cape, 0 stars")
     kept = json.decode<Logbook>(tab.stored(:local, "logbook") else "")
     for other in Leg.all {
-      expect (path, kept.entry(other)) == (path, left.entry(other))
+      expect (path, kept.entry(:leg(other))) == (path, left.entry(:leg(other)))
     }
   }
 }
@@ -456,4 +457,39 @@ test "Undo takes back the last word that was played, and not a saved one that wa
   )
   tab.click("Undo")
   expect log(tab) == ["SEA 12"] and status_line(tab) == "SEAS is taken back."
+}
+
+test "a numbered ice is played, taken back and started over as a leg is" {
+  set_time_limit(120s)
+  tab = open_game(saved: `{"ice":9,"entries":{"ice_9":{"best":200},"ice_2":{"words":["EARN"]}}}`)
+  expect tab.texts(css("hgroup b, .tally")) == ["Ice 9", "0 breath spent, par 105"]
+  expect breath(tab) == "Breath 55 of 55" and status_line(tab).starts_with("Fresh ice.")
+  for word in ["piano", "chord"] { spell(tab, word) }
+  tab.reload()
+  expect log(tab) == ["PIANO 26", "CHORD 51"]
+  tab.click("Undo")
+  expect log(tab) == ["PIANO 26"]
+  tab.click("Start over")
+  expect tab.is_visible("Start Ice 9 over?")
+  tab.click("Refreeze")
+  kept = json.decode<Logbook>(tab.stored(:local, "logbook") else "")
+  expect log(tab) == [] and kept.entry(:ice(9)) == logbook.Entry { best: 200 }
+  expect kept.entry(:ice(2)).words == ["EARN"]
+}
+
+test "a tab that missed another's words on the same ice shows them, and stays on that ice" {
+  tab = open_game(saved: `{"ice":9}`)
+  progress = `{"ice":2,"entries":{"ice_9":{"words":["PIANO"]}}}`
+  tab.store(:local, "logbook", progress, is_heard: false)
+  spell(tab, "ace")
+  expect tab.texts(css("hgroup b")) == ["Ice 9"]
+  expect log(tab) == ["PIANO 26"] and tab.value("Word") == "ace"
+}
+
+test "from a numbered ice, the Tab key reaches the legs" {
+  tab = open_game(saved: `{"ice":9}`)
+  expect tab.count(css(`[role="tab"][aria-selected="true"]`)) == 0
+  expect tab.count(css(`[role="tab"][tabindex="0"]`)) == 1
+  tab.click("Gulf of Anadyr, 0 stars")
+  expect tab.texts(css("hgroup b")) == ["Gulf of Anadyr"]
 }

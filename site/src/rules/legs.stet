@@ -46,14 +46,3 @@ pub fn Leg.start(self) -> Game {
 pub fn Leg.number(self) -> Int { Int(self) + 1 }
 
 pub fn Leg.next(self) -> Leg? { Leg.all.get(Int(self) + 1) }
-
-// The most breath that earns two stars.
-pub fn Leg.fair(self) -> Int { @par * 3 / 2 }
-
-pub fn Leg.stars(self, spent: Int) -> Int {
-  claim 1 <= result <= 3
-  claim (result == 3) == (spent <= @par)
-  claim (result >= 2) == (2 * spent <= 3 * @par)
-
-  if spent <= @par { 3 } else if spent <= @fair() { 2 } else { 1 }
-}

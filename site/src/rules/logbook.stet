@@ -3,6 +3,8 @@
 import json { Json }
 import ./game { Game }
 import ./legs { Leg }
+import ./numbered { IceNumber }
+import ./passages { Passage }
 import ./words
 
 part proofs/logbook
@@ -11,51 +13,72 @@ part proofs/logbook
 pub data Entry { words: List<Text> = [], best: Int? = none }
 pub Entry is Json
 
-// The entries are kept under their legs' names.
-pub data Logbook { leg: Leg = :anadyr, entries: Map<Text, Entry> = Map() }
+// The player is on `ice` if there is one, and otherwise on `leg`. The entries are kept under their
+// passages' keys.
+pub data Logbook { leg: Leg = :anadyr, ice: IceNumber? = none, entries: Map<Text, Entry> = Map() }
 pub Logbook is Json
 
 pub data Move { word: Text, cost: Int }
 pub data Crossing { game: Game, moves: List<Move> }
 
-pub fn Logbook.entry(self, leg: Leg) -> Entry { @entries.get(leg.name) else Entry {} }
-
-pub fn Logbook.stars(self, leg: Leg) -> Int {
-  claim if @entry(leg).best is some(best) { result == leg.stars(best) } else { result == 0 }
-
-  @entry(leg).best.map(best => leg.stars(best)) else 0
+pub fn Logbook.chosen(self) -> Passage {
+  if @ice is some(number) { :ice(number) } else { :leg(@leg) }
 }
 
-// Makes `played` the leg's crossing, in place of the words that the player has `seen` there. It
+pub fn Logbook.choose(edit self, passage: Passage) {
+  claim @chosen() == passage and identical(@entries, old @entries)
+
+  match passage {
+    :leg(leg) => {
+      @leg = leg
+      @ice = none
+    }
+    // A choice that's damaged falls back to the first leg.
+    :ice(number) => {
+      @leg = :anadyr
+      @ice = number
+    }
+  }
+}
+
+pub fn Logbook.entry(self, passage: Passage) -> Entry { @entries.get(passage.key()) else Entry {} }
+
+pub fn Logbook.stars(self, passage: Passage) -> Int {
+  claim if @entry(passage).best is some(best) { result == passage.stars(best) } else { result == 0 }
+
+  @entry(passage).best.map(best => passage.stars(best)) else 0
+}
+
+// Makes `played` the passage's crossing, in place of the words that the player has `seen` there. It
 // returns false if those aren't the saved ones, because another tab has changed them since.
-pub fn Logbook.record(edit self, leg: Leg, seen: [Text], played: [Text]) -> Bool {
+pub fn Logbook.record(edit self, passage: Passage, seen: [Text], played: [Text]) -> Bool {
   // No word is lost that the player hasn't seen.
-  claim result == ((old self).entry(leg).words == seen)
-  claim if result { @entry(leg).words == played } else { identical(self, old self) }
+  claim result == ((old self).entry(passage).words == seen)
+  claim if result { @entry(passage).words == played } else { identical(self, old self) }
 
   // Undoing a word or starting over never loses a best score.
-  claim if (old self).entry(leg).best is some(before) {
-    @entry(leg).best is some(now) and now <= before
+  claim if (old self).entry(passage).best is some(before) {
+    @entry(passage).best is some(now) and now <= before
   }
 
-  claim @stars(leg) >= (old self).stars(leg)
+  claim @stars(passage) >= (old self).stars(passage)
 
   // Only a finished crossing sets a best score, which is then the least that one has taken.
-  spec crossed = replay(leg, played).game
-  spec was = (old self).entry(leg).best
+  spec crossed = replay(passage, played).game
+  spec was = (old self).entry(passage).best
   claim if result and crossed.has_arrived() {
-    @entry(leg).best == min(crossed.spent, was else crossed.spent)
+    @entry(passage).best == min(crossed.spent, was else crossed.spent)
   } else {
-    @entry(leg).best == was
+    @entry(passage).best == was
   }
 
-  // No other leg's crossing or stars are touched, and the player stays on the same leg.
-  claim every other: Leg { other == leg or @entry(other) == (old self).entry(other) }
-  claim @leg == old @leg
+  // No other passage's crossing or stars are touched, and the player stays on the same passage.
+  claim every other: Passage { other == passage or @entry(other) == (old self).entry(other) }
+  claim @chosen() == (old self).chosen()
 
-  if @entry(leg).words != seen { return false }
-  game = replay(leg, played).game
-  edit entry = @entries.get_or_insert(leg.name, Entry {})
+  if @entry(passage).words != seen { return false }
+  game = replay(passage, played).game
+  edit entry = @entries.get_or_insert(passage.key(), Entry {})
   entry.words = played
   if game.has_arrived() { entry.best = min(game.spent, entry.best else game.spent) }
   true
@@ -90,15 +113,15 @@ pub spec fn lists_costs(start: Game, moves: [Move]) -> Bool {
 }
 
 // This stops at a word that's refused, which one from another version of the page might be.
-pub fn replay(leg: Leg, played: [Text]) -> Crossing {
-  claim is_replay(leg.start(), played, result)
+pub fn replay(passage: Passage, played: [Text]) -> Crossing {
+  claim is_replay(passage.start(), played, result)
   claim result.game.spent == result.moves.sum(move => move.cost)
 
-  var game = leg.start(), moves = List<Move>()
+  var game = passage.start(), moves = List<Move>()
   for saved in played {
-    invariant played_out(leg.start(), words_of(moves)) == game
+    invariant played_out(passage.start(), words_of(moves)) == game
     invariant game.spent == moves.sum(move => move.cost)
-    invariant lists_costs(leg.start(), moves)
+    invariant lists_costs(passage.start(), moves)
 
     word = words.tidy(saved)
     spent_before = game.spent

@@ -2,6 +2,7 @@
 import json
 import ./legs { Leg }
 import ./logbook { Entry, Logbook }
+import ./numbered { IceNumber }
 
 // Neither a repeated name nor deep nesting in one place should make the whole text unreadable.
 const forgiving = json.Options { allow_duplicates: true, keep_deeper_raw: true }
@@ -17,6 +18,7 @@ pub fn read_logbook(text: Str) -> Logbook? {
 
   var book = Logbook {}
   if readable<Leg>(saved.at("leg")) is some(leg) { book.leg = leg }
+  book.ice = readable<IceNumber>(saved.at("ice"))
   for member in saved.at("entries").as_object() else json.no_members {
     book.entries[member.name] = read_entry(member.value)
   }

@@ -68,6 +68,18 @@ test "a value that's left out isn't damage, and nor is one that this page doesn'
 
 test "a repeated name takes its last value, and loses nothing else" {
   text = `{"leg":"bering","entries":{"bering":{"words":["SLUSH"],"best":9,"best":98}}}`
-  expect read_logbook(text)?.entry(:bering) == Entry { words: ["SLUSH"], best: 98 }
+  expect read_logbook(text)?.entry(:leg(:bering)) == Entry { words: ["SLUSH"], best: 98 }
   expect is_damaged(text)
+}
+
+test "a damaged choice of ice falls back to the first leg, and loses nothing else" {
+  var book = Logbook { leg: :bering }
+  book.choose(:ice(426))
+  book.entries["ice_426"] = Entry { words: ["SEA"], best: 90 }
+  text = json.encode(book)
+  expect read_logbook(text) == book and not is_damaged(text)
+
+  junk = each(Junk.all.map(junk => junk.json()) + ["10000"])
+  damaged = text.replace(`"ice":426`, `"ice":` + junk)
+  expect read_logbook(damaged) == Logbook { entries: book.entries } and is_damaged(damaged)
 }
