@@ -2,6 +2,7 @@
 import ./rules/game { Game, Plan, Refusal }
 import ./rules/hints { Hint }
 import ./rules/legs { Leg }
+import ./rules/numbered
 import ./rules/passages { Passage }
 import ./rules/words { Flaw }
 
@@ -99,8 +100,14 @@ pub fn changed_elsewhere() -> Advice {
   Advice { text: "Another tab has changed this crossing. Here it is as it stands." }
 }
 
-pub fn damaged() -> Advice {
-  Advice { text: "Some saved progress couldn't be read.", tone: :bad }
+pub const bad_number = "Choose ice from 1 to {numbered.last}."
+
+// What went wrong as the page opened, if anything did.
+pub fn on_opening(is_damaged: Bool, is_bad_link: Bool) -> Advice? {
+  var notices = List<Str>()
+  if is_damaged { notices.push("Some saved progress couldn't be read.") }
+  if is_bad_link { notices.push(bad_number) }
+  if notices.is_empty() { none } else { Advice { text: notices.join(" "), tone: :bad } }
 }
 
 // With less than this, few words are within the mother's means.

@@ -4,6 +4,7 @@ import widgets/tabs
 import widgets/tooltips
 import ./board { Board }
 import ./journey { Arrival, LegPicker }
+import ./links
 import ./options { Options }
 import ./show
 import ./tools { Moves, Tools }
@@ -11,6 +12,7 @@ import ./voyage
 import ./word_bar { BreathMeter, WordForm }
 
 view Page() {
+  live address = links.follow()
   live shows_card = voyage.game.has_arrived() and show.breakup is none
 
   // Pressing any button makes a click, whether by mouse, finger or key.
@@ -21,7 +23,7 @@ view Page() {
       journey.ignore_extra_press(event)
       word_bar.catch_typing(event)
     }
-    on.click={voyage.dismiss_damage()}
+    on.click={voyage.dismiss_notices()}
   >
     <header>
       <hgroup>

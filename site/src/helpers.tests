@@ -1,11 +1,11 @@
 import test_tabs { BrowserTab, css, open_blank_tab }
 
 // A low frame rate keeps the tests quick.
-pub fn open_game(saved: Str? = none) -> BrowserTab {
+pub fn open_game(saved: Str? = none, address: Str = "/") -> BrowserTab {
   tab = open_blank_tab()
   if saved is not none { tab.store(:local, "logbook", saved) }
   tab.set_frame_rate(5)
-  tab.visit("/")
+  tab.visit(address)
   tab
 }
 

@@ -5,6 +5,7 @@ import worker
 import ./advice { Advice }
 import ./rules/hints { Hint }
 import ./rules/logbook { Logbook }
+import ./rules/numbered { IceNumber }
 import ./rules/passages { Passage }
 import ./rules/salvage
 import ./rules/words
@@ -19,8 +20,10 @@ live saved = storage.slot(
   on.outside_change: catch_up(),
 )
 
-// Whether to say that some progress couldn't be read, which lasts until the player types or acts.
+// Whether to say that some progress couldn't be read, and that the link's number is no ice's. Both
+// last until the player types or acts.
 var reports_damage = finds_damage()
+var reports_bad_link = false
 
 pub live book = @saved.value
 pub live passage = @book.chosen()
@@ -46,8 +49,8 @@ var hint: Hint? = none
 // Whether to say that there's no hint, which lasts until the field or the ice changes.
 var reports_no_hint = false
 
-pub live status = if @reports_damage {
-  advice.damaged()
+pub live status = if advice.on_opening(@reports_damage, @reports_bad_link) is some(notice) {
+  notice
 } else if @reports_no_hint {
   advice.no_hint()
 } else if @word.is_empty() {
@@ -60,12 +63,15 @@ pub live status = if @reports_damage {
   advice.on_typing(@game, @word, @plan)
 }
 
-pub fn dismiss_damage() { @reports_damage = false }
+pub fn dismiss_notices() {
+  @reports_damage = false
+  @reports_bad_link = false
+}
 
 pub fn set_typed(text: Str) {
   if text != @typed { @reports_no_hint = false }
   @typed = text
-  dismiss_damage()
+  dismiss_notices()
 }
 
 pub fn add_character(character: Str) { set_typed(@typed + character) }
@@ -120,6 +126,13 @@ pub fn go_to(next: Passage) {
   forget_last_word()
 }
 
+// This is no act of the player's, who hasn't yet seen any notice of damage.
+pub fn open_link(number: IceNumber?) {
+  was_damaged = @reports_damage
+  if number is some(chosen) { go_to(:ice(chosen)) } else { @reports_bad_link = true }
+  @reports_damage = was_damaged
+}
+
 // A tab that was frozen hasn't heard what the others saved, and only finds out here.
 fn record(chosen: Passage, seen: [Text], all_words: [Text]) -> Bool {
   showing = @passage
@@ -143,7 +156,7 @@ fn catch_up() {
 }
 
 fn forget_last_word() {
-  dismiss_damage()
+  dismiss_notices()
   @news = none
   @hint = none
   @reports_no_hint = false

@@ -7,6 +7,18 @@ pub const last = 9999
 
 pub type IceNumber = Int where 1 <= it <= last
 
+const space = ascii_set(" ")
+
+// The number that's been typed, or is in a link.
+pub fn read_number(text: Str) -> IceNumber? {
+  claim if result is some(number) { text.trim_chars(space).parse_digits(10) == number }
+
+  IceNumber.of(try text.trim_chars(space).parse_digits(10))
+}
+
+// Every number can be chosen, and opens by its own link.
+pub proof fn reads_back(number: IceNumber) { claim read_number("{number}") == number }
+
 // An entry such as "02:104" for each number, ten to a line. It says which draft is that number's
 // chart, and how much breath the hints take to cross it. Finding those out takes too long to do as
 // the page runs, and the answers mustn't change even if the hints do.

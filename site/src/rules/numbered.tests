@@ -4,6 +4,12 @@ import ./lattice
 
 expect [100, 101, 104, 105].map(hinted => par_for(hinted)) == [120, 125, 125, 130]
 
+expect ["1", "9999", " 426 ", "009"].map(text => read_number(text)) == [1, 9999, 426, 9]
+
+expect [
+  "0", "10000", "1.5", "9.0", "abc", "", "-9", "+9", "1e3", "0x9", "4 26", "18446744073709551625",
+].all(text => read_number(text) is none)
+
 // slow/check_every_ice.stet does this for all of them.
 test "the hints cross in three to six words, and par follows from what they take" {
   set_time_limit(120s)
