@@ -121,6 +121,9 @@ fn expect_fit(tab: BrowserTab, width: Int, height: Int) {
     expect box.y >= 0.0 and box.y + box.height <= F64(height)
   }
 
+  nav = tab.bounding_box(css("nav"))
+  expect not tab.bounding_boxes(css("hgroup p > *, .options")).any(other => other.overlaps(nav))
+
   canvas = tab.bounding_box(css("canvas"))
   others = tab.bounding_boxes(css(".game > :not(main), main > :not(.board), #status"))
   expect not others.any(other => other.overlaps(canvas))
@@ -133,8 +136,27 @@ test "at 568 by 320 the whole game fits, before a word and after it" {
   expect_fit(tab, 568, 320)
 }
 
+test "on the smallest phone, either way up, the daily ice fits and its number can be typed" {
+  set_time_limit(120s)
+  (width, height) = each((320, 568), (568, 320))
+  tab = open_small_game(width, height)
+  tab.click("Daily ice")
+  tab.type("Ice number", "0")
+  tab.click("Open")
+  wait(500ms)
+  for part in ["h2", ".streak", ".today", "input", "#daily-refusal"] {
+    expect (part, shows_in(tab, "dialog", part)) == (part, true)
+  }
+
+  expect not tab.overflows_horizontally(css("dialog"))
+  tab.type("Ice number", "9999")
+  tab.click("Open")
+  expect tab.texts(css("hgroup b")) == ["Ice 9999"]
+  expect_fit(tab, width, height)
+}
+
 // These are on both sides of each width and height at which the layout changes.
-const window_widths = [568, 639, 640, 760, 761, 1000, 1001]
+const window_widths = [568, 639, 640, 760, 761, 899, 900, 1000, 1001]
 const window_heights = [320, 480, 481]
 
 test "the game fits every window, even with the longest title and the longest kind of message" {

@@ -1,3 +1,5 @@
+import clock { FakeClock }
+import time
 import test_tabs { BrowserTab, css, open_blank_tab }
 
 // A low frame rate keeps the tests quick.
@@ -7,6 +9,11 @@ pub fn open_game(saved: Str? = none, address: Str = "/") -> BrowserTab {
   tab.set_frame_rate(5)
   tab.visit(address)
   tab
+}
+
+// A page's clock starts from the test's.
+pub fn clock_at(moment: Str) -> FakeClock {
+  FakeClock { ms: time.parse(moment)?.ms() else panic("{moment} is a time") }
 }
 
 pub fn spell(tab: BrowserTab, word: Str) {

@@ -1,9 +1,9 @@
-nav { grid-area: legs; justify-self: center }
-nav :global([role="tablist"]) { gap: 0.5rem; margin: 0; padding: 0; overflow: visible; border: 0; box-shadow: none }
+nav { --stop: 2.5rem; --gap: 0.5rem; grid-area: legs; justify-self: center; display: flex; align-items: center; gap: calc(var(--gap) + 0.25rem) }
+nav :global([role="tablist"]) { gap: var(--gap); margin: 0; padding: 0; overflow: visible; border: 0; box-shadow: none }
 
 nav :global([role="tab"]) {
   position: relative;
-  width: min(2.5rem, 11vw);
+  width: var(--stop);
   height: auto;
   margin: 0;
   padding: 0.1rem 0;
@@ -20,8 +20,8 @@ nav :global([role="tab"] + [role="tab"])::before {
   content: "";
   position: absolute;
   top: 0.95rem;
-  left: -0.72rem;
-  width: 0.95rem;
+  right: calc(50% + 1rem);
+  width: calc(var(--stop) + var(--gap) - 2rem);
   border-top: 2px dotted #47708d;
 }
 
@@ -93,12 +93,21 @@ p { margin: 0 }
   from { opacity: 0; scale: 0.94 }
 }
 
+/* The beads close up, to leave room for the daily ice. */
+@media (max-width: 430px), (560px <= width < 900px) and (max-height: 480px), (760px < width < 900px) {
+  nav { --stop: 2.05rem; --gap: 0.05rem }
+  nav .stars { font-size: 0.52rem }
+}
+
+@media (360px <= width <= 430px) {
+  nav { --gap: 0.4rem }
+}
+
 @media (max-width: 700px) {
   .arrival { inset: auto 0.75rem 0.5rem; translate: none; width: auto; padding: 1rem 1rem 0 }
 }
 
 @media (max-height: 480px) and (560px <= width < 640px) {
-  nav :global([role="tab"]) { width: 2.2rem }
   .arrival { gap: 0.2rem; padding-top: 0.6rem }
   .arrival .stars { font-size: 1.5rem }
   h2, .score { font-size: 1.05rem }

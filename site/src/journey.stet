@@ -1,6 +1,7 @@
 // The legs of the migration: the row that chooses one, and the card at the end of each.
 import icons { Icon }
 import widgets/tabs
+import ./daily { DailyIce }
 import ./rules/legs { Leg }
 import ./rules/passages { Passage }
 import ./show
@@ -20,6 +21,7 @@ pub view LegPicker() {
         if passage is :leg(leg) { <Bead leg={leg}/> }
       }
     </tabs.Tabs>
+    <DailyIce/>
   </nav>
 }
 

@@ -10,6 +10,10 @@ pub fn focus_after_click(event: PointerEvent) {
   if event.click_count > 0 and not event.touch { Window.focus(field_id) }
 }
 
+pub fn focus_unless_on_phone() {
+  if not Window.matches_media("(pointer: coarse)") { Window.focus(field_id) }
+}
+
 // Typing goes to the field wherever the focus is, so that nobody has to click back into it. The
 // space bar is left to press buttons.
 pub fn catch_typing(event: KeyEvent) {
