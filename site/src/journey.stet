@@ -81,20 +81,29 @@ pub view Arrival() {
       </p>
     }
     <div class="choices">
-      if @passage is :leg(leg) and leg.next() is some(next) {
-        <button
-          class="primary"
-          autofocus={voyage.has_just_arrived}
-          on.click={voyage.go_to(:leg(next))}
-        >
-          "On to {next.title}"
-        </button>
+      match @passage {
+        :leg(leg) => if leg.next() is some(next) {
+          <Onward on.click={voyage.go_to(:leg(next))}>"On to {next.title}"</Onward>
+        } else {
+          <OnToToday/>
+        }
+        :ice(number) => <Onward on.click={voyage.go_to_another(number)}>"Another ice"</Onward>
       }
       <button class="ghost" on.click={voyage.start_over(@passage, voyage.played)}>
         "Cross again"
       </button>
     </div>
   </section>
+}
+
+view Onward(children: view(), ...button) {
+  <button class="primary" autofocus={voyage.has_just_arrived} ...>children()</button>
+}
+
+view OnToToday() {
+  live days = daily.calendar()
+
+  <Onward on.click={voyage.go_to(:ice(@days.ice))}>"Today: Ice {@days.ice}"</Onward>
 }
 
 fn headline(passage: Passage) -> Text {

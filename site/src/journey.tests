@@ -1,5 +1,5 @@
 import test_tabs { BrowserTab, css, wait }
-import ./helpers { breath, open_game, spell, status_line }
+import ./helpers { breath, clock_at, open_game, spell, status_line }
 
 with test_tabs
 
@@ -156,4 +156,51 @@ test "the key that cracks the last word does nothing more, pressed again or held
   expect card(tab).has("47 breath in 2 words")
   tab.press(key)
   expect tab.texts(css("hgroup b")) == ["St. Lawrence Island"]
+}
+
+test "the last leg's card offers today's ice, which moves on at midnight" {
+  with Clock = clock_at("2027-01-09T23:59:50Z") {
+    tab = open_game(saved: `{"leg":"bathurst","entries":{"ice_9":{"best":86}}}`)
+    cross(tab, "feat fist smoke crack hush")
+    expect card(tab).last() == "You have 3 of the migration's 21 stars."
+    expect tab.is_focused("Today: Ice 9")
+    wait(4s)
+    tab.click("Today: Ice 10")
+    expect tab.texts(css("hgroup b")) == ["Ice 10"] and card(tab) == []
+  }
+}
+
+test "a numbered ice's card outlasts a double Enter, and then leads to another ice" {
+  tab = open_game(address: "/?ice=9")
+  tab.set_reduced_motion(true)
+  for word in ["piano", "chord", "ace"] { spell(tab, word) }
+  tab.press("enter")
+  expect card(tab) == [
+    "Ice 9 is behind them",
+    "86 breath in 3 words",
+    "PIANO 26",
+    "CHORD 51",
+    "ACE 9",
+    "That's within the par of 105.",
+  ]
+  expect tab.count(css(".arrival .earned")) == 3 and tab.is_focused("Another ice")
+  wait(1s)
+  tab.press("enter")
+  title = tab.texts(css("hgroup b"))[0]
+  expect title.starts_with("Ice ") and title != "Ice 9" and card(tab) == []
+  tab.visit("/?ice=9")
+  tab.click("Another ice")
+  expect tab.texts(css("hgroup b")) != [title]
+}
+
+test "with a best on every number but one, Another ice finds that one" {
+  set_time_limit(120s)
+  bests = List
+    .filled_by(9999, i => i + 1)
+    .filter(number => number != 9 and number != 7777)
+    .map(number => "\"ice_{number}\":\{\"best\":99}")
+  crossed = `"ice_9":{"words":["PIANO","CHORD","ACE"],"best":86}`
+  tab = open_game(saved: "\{\"ice\":9,\"entries\":\{{bests.join(",")},{crossed}}}")
+  tab.click("Another ice")
+  expect tab.texts(css("hgroup b")) == ["Ice 7777"]
 }

@@ -6,6 +6,7 @@ import ./advice { Advice }
 import ./rules/hints { Hint }
 import ./rules/logbook { Logbook }
 import ./rules/numbered { IceNumber }
+import ./rules/offers
 import ./rules/passages { Passage }
 import ./rules/salvage
 import ./rules/words
@@ -124,6 +125,11 @@ pub fn go_to(next: Passage) {
   @saved.change(it => it.choose(next))
   @typed = ""
   forget_last_word()
+}
+
+pub fn go_to_another(current: IceNumber) {
+  others = offers.others(@book, current)
+  go_to(:ice(others[Random.below(others.size)]))
 }
 
 // This is no act of the player's, who hasn't yet seen any notice of damage.

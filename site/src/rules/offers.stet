@@ -31,3 +31,16 @@ pub fn streak(book: Logbook, today: Int) -> Int {
   while count < latest and has_best(book, latest - count) { count += 1 }
   count
 }
+
+// The numbers that "Another ice" chooses from.
+pub fn others(book: Logbook, current: IceNumber) -> List<IceNumber> {
+  spec is_all_done = every number: IceNumber { number == current or has_best(book, number) }
+  claim not result.is_empty()
+  claim every number: IceNumber {
+    result.has(number) == (number != current and (is_all_done or not has_best(book, number)))
+  }
+
+  all = List.filled_by(numbered.last, i => IceNumber(i + 1)).filter(number => number != current)
+  fresh = all.filter(number => not has_best(book, number))
+  if fresh.is_empty() { all } else { fresh }
+}

@@ -44,3 +44,11 @@ test "the streak stops at the ends of the range" {
   expect [9999, 10_000].map(day => streak(with_bests([9998]), day)) == [1, 0]
   expect streak(with_bests(List.filled_by(9999, i => i + 1)), 20_000) == 9999
 }
+
+test "another ice is one with no best, or any other once they all have one" {
+  every_number = List.filled_by(9999, i => i + 1)
+  expect others(with_bests(every_number.filter(n => n != 1 and n != 9 and n != 9999)), 9)
+    == [1, 9999]
+  rest = others(with_bests(every_number.filter(n => n != 9)), 9)
+  expect rest.size == 9998 and not rest.has(9)
+}
