@@ -6,10 +6,13 @@ import ./board { Board }
 import ./journey { Arrival, LegPicker }
 import ./links
 import ./options { Options }
+import ./sharing { BrowserCopier, Copier }
 import ./show
 import ./tools { Moves, Tools }
 import ./voyage
 import ./word_bar { BreathMeter, WordForm }
+
+with Copier = BrowserCopier {}
 
 view Page() {
   live address = links.follow()

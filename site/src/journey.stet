@@ -4,6 +4,7 @@ import widgets/tabs
 import ./daily { DailyIce }
 import ./rules/legs { Leg }
 import ./rules/passages { Passage }
+import ./sharing { CopyResult }
 import ./show
 import ./tools { Moves }
 import ./voyage
@@ -80,7 +81,7 @@ pub view Arrival() {
         "You have {Leg.all.sum(other => voyage.book.stars(:leg(other)))} of the migration's {3 * Leg.all.size} stars."
       </p>
     }
-    <div class="choices">
+    <div class="choices" class.of-three={@passage is :ice(_)}>
       match @passage {
         :leg(leg) => if leg.next() is some(next) {
           <Onward on.click={voyage.go_to(:leg(next))}>"On to {next.title}"</Onward>
@@ -92,6 +93,9 @@ pub view Arrival() {
       <button class="ghost" on.click={voyage.start_over(@passage, voyage.played)}>
         "Cross again"
       </button>
+      if @passage is :ice(number) {
+        <CopyResult key={(number, @spent)} number={number} spent={@spent}/>
+      }
     </div>
   </section>
 }
