@@ -1,5 +1,6 @@
 // How to play.
 import widgets/dialog
+import ./rules/numbered
 import ./rules/words
 
 pub view Help(on.close) {
@@ -45,6 +46,12 @@ pub view Help(on.close) {
     </ol>
     <p>
       "Get them across on as little breath as you can. Trying a word is free until you crack it."
+    </p>
+    <h3>"Daily ice"</h3>
+    <p>
+      "There's fresh ice every day, and it's the same for everyone. Press Daily ice for today's, or for any number from 1 to {numbered.last}. "
+      "Your streak counts the numbers that you've crossed in a row, back from today's or yesterday's, so you can catch up on one that you missed. "
+      "Once you're across, Copy result lets you compare with friends, and gives no word away."
     </p>
     <button class="primary" on.click={on.close()}>"Back to the ice"</button>
   </dialog.Dialog>

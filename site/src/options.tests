@@ -19,6 +19,10 @@ test "the help opens and closes, and keys pressed in it spell nothing" {
   tab = open_game()
   tab.click("How to play")
   expect tab.is_visible("Cut a slab loose")
+  expect tab.has_text(
+    css("dialog"),
+    "Press Daily ice for today's, or for any number from 1 to 9999.",
+  )
   tab.press("s")
   tab.click("Back to the ice")
   expect not tab.is_visible("Cut a slab loose") and tab.value("Word") == ""
