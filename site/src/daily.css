@@ -11,7 +11,8 @@ p { margin: 0 }
 
 form { display: flex; flex-direction: row; align-items: end; gap: 0.5rem; margin: 0 }
 label { flex: 1; min-width: 0; margin: 0 }
-form button { align-self: end; margin: 0 }
+input { background: #0f2c42 }
+form button { align-self: end; margin: 0; border-color: #1d4561; background: #143650 }
 #daily-refusal { min-height: 1.5em; margin-top: 0.4rem }
 
 @media (max-width: 1150px), (max-height: 480px) {
