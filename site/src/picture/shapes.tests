@@ -1,6 +1,7 @@
 import math
 import ../rules/helpers { at, channel, seams_through }
 import ../rules/legs { Leg }
+import ../rules/numbered
 
 // The area that some loops enclose, where a hole counts against it.
 fn area(loops: Outline) -> F64 {
@@ -60,5 +61,15 @@ test "every dot is drawn over the six cells that decide if it has air, and over 
     beyond = cells.flat_map(cell => lattice.neighbors(cell).filter(next => not cells.has(next)))
     expect cells.all(cell => overlaps(dot, gray, cell))
     expect not beyond.any(cell => overlaps(dot, gold, cell))
+  }
+}
+
+// A spot is drawn at least 24 pixels across, and 37 steps fit across the phone.
+test "no numbered ice has spots that overlap on a phone that's 320 pixels wide" {
+  set_time_limit(120s)
+  for number in 1..=numbered.last {
+    points = numbered.chart_of(number).spots.map(spot => position(spot.node) * (320.0 / 37.0))
+    are_apart = points.all(a => points.count(b => (a - b).length() < 24.0) == 1)
+    expect (number, are_apart) == (number, true)
   }
 }
