@@ -40,7 +40,9 @@ pub fn others(book: Logbook, current: IceNumber) -> List<IceNumber> {
     result.has(number) == (number != current and (is_all_done or not has_best(book, number)))
   }
 
-  all = List.filled_by(numbered.last, i => IceNumber(i + 1)).filter(number => number != current)
+  numbers = List.filled_by(numbered.last, i => IceNumber(i + 1))
+  prove every number: IceNumber { numbers[number - 1] == number and numbers.has(number) }
+  all = numbers.filter(number => number != current)
   fresh = all.filter(number => not has_best(book, number))
   if fresh.is_empty() { all } else { fresh }
 }
