@@ -1,6 +1,6 @@
 import clock { FakeClock }
-import time
 import test_tabs { BrowserTab, css, open_blank_tab }
+import time
 
 // A low frame rate keeps the tests quick.
 pub fn open_game(saved: Str? = none, address: Str = "/") -> BrowserTab {
