@@ -170,6 +170,14 @@ test "the last leg's card offers today's ice, which moves on at midnight" {
   }
 }
 
+test "a saved crossing that has a grim word opens as it was" {
+  saved = `{"ice":629,"entries":{"ice_629":{"words":["TRUST","POINT","BOMB"],"best":80}}}`
+  tab = open_game(saved: saved)
+  expect card(tab)[1..5] == ["80 breath in 3 words", "TRUST 23", "POINT 36", "BOMB 21"]
+  expect tab.count(css(".arrival .earned")) == 3
+  expect status_line(tab) == "They're across, in open water."
+}
+
 test "a numbered ice's card outlasts a double Enter, and then leads to another ice" {
   tab = open_game(address: "/?ice=9")
   tab.set_reduced_motion(true)

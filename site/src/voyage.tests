@@ -370,6 +370,75 @@ test "at each letter of each leg's hint, the page says what Enter would do just 
   }
 }
 
+// Presses Hint until the whole word is in the field.
+fn spell_out_hint(tab: BrowserTab) {
+  ask_for_hint(tab)
+  while status_line(tab).contains("Ask again") { ask_for_hint(tab) }
+}
+
+test "where DIE would be the hint, the next best word is, and DIE can still be typed" {
+  set_time_limit(120s)
+  tab = open_game(saved: `{"leg":"point_hope"}`)
+  spell(tab, "heard")
+  expect log(tab) == ["HEARD 38"]
+  ask_for_hint(tab)
+  expect tab.value("Word") == "W"
+  expect status_line(tab) == "W _ _ _ _ would move them 8 dots on. Ask again for another letter."
+  for _ in 0..4 { ask_for_hint(tab) }
+  expect tab.value("Word") == "WEIRD"
+  expect status_line(tab) == "WEIRD takes 16 breath, and moves them 8 dots on."
+  tab.type("Word", "DIE")
+  expect status_line(tab) == "DIE takes 16 breath, and moves them 8 dots on."
+}
+
+test "where DEAD would be the hint, the next best word is, and DEAD can still be cracked" {
+  set_time_limit(120s)
+  tab = open_game(saved: `{"leg":"bathurst"}`)
+  for word in ["first", "east"] { spell(tab, word) }
+  spell_out_hint(tab)
+  expect status_line(tab) == "WADE takes 15 breath, and moves them 6 dots on."
+  tab.type("Word", "DEAD")
+  expect status_line(tab) == "DEAD takes 12 breath, and moves them 6 dots on."
+  tab.press("enter")
+  expect log(tab)[2..] == ["DEAD 12"]
+}
+
+test "a numbered ice's hints go round a grim word" {
+  set_time_limit(120s)
+  (number, hinted) =
+    each((401, "HARM 25, CEDAR 23, SHIP 43"), (629, "TRUST 23, POINT 36, RIBBON 21"))
+  tab = open_game(address: "/?ice={number}")
+  tab.set_reduced_motion(true)
+  for _ in 0..3 {
+    spell_out_hint(tab)
+    tab.press_in("Word", "enter")
+  }
+
+  expect tab.texts(css(".arrival li")).join(", ") == hinted
+  expect tab.count(css(".arrival .earned")) == 3
+}
+
+test "DREAD and DIET are still hints, though a clue to DIET is DIE" {
+  set_time_limit(120s)
+  tab = open_game(address: "/?ice=286")
+  spell_out_hint(tab)
+  tab.press_in("Word", "enter")
+  expect log(tab) == ["DREAD 33"]
+  for _ in 0..3 { ask_for_hint(tab) }
+  expect tab.value("Word") == "DIE"
+  ask_for_hint(tab)
+  expect status_line(tab) == "DIET takes 34 breath, and moves them 10 dots on."
+}
+
+test "where only a grim word would move them on, there's no hint" {
+  set_time_limit(120s)
+  tab = open_game(address: "/?ice=708")
+  ask_for_hint(tab)
+  expect tab.value("Word") == "" and status_line(tab) == no_hint
+  spell(tab, "bomb")
+  expect status_line(tab).starts_with("They swim")
+}
+
 test "a hint that's still being found is dropped when the ice changes" {
   tab = open_game()
   tab.click("Hint")

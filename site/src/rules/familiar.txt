@@ -1,6 +1,6 @@
 ace act add age ago aid aim air ale all and ant any ape arc are arm art ash ask ate awe bad bag ban
 bar bat bay bed bee beg bet bid big bin bit bow box boy bud bug bun bus but buy cab can cap car cat
-cod cog cot cow cry cub cue cup cut dad dam day den dew did die dig dim dip doe dog dot dry due dug
+cod cog cot cow cry cub cue cup cut dad dam day den dew did dig dim dip doe dog dot dry due dug
 dye ear eat ebb eel egg ego elf elk elm end era eve ewe eye fan far fat fed fee few fig fin fir fit
 fix fly foe fog for fox fry fun fur gap gas gel gem get got gum gut had ham has hat hay hem hen her
 hid him hip his hit hog hop hot how hub hue hug hum hut ice icy ill ink inn ion its ivy jam jar jaw
@@ -13,12 +13,12 @@ spy sue sum sun tab tag tan tap tar tax tea ten the tie tin tip toe ton too top 
 two urn use van vat vet vow wag war was wax way web wed wet who why wig win wit won yak yes yet you
 zip zoo able ache acid acre aged also arch area army atom aunt aura away baby back bait bake bald
 ball band bang bank bare bark barn base bath bead beak beam bean bear beat beef been beer bell belt
-bend bent best bike bill bind bird bite blob blow blue blur boat body boil bold bolt bomb bond bone
+bend bent best bike bill bind bird bite blob blow blue blur boat body boil bold bolt bond bone
 book boom boot bore born both bowl brew brow bulb bulk bull bump burn bush busy cafe cage cake calf
 call calm came camp cane cape card care cart case cash cast cave cell chat chef chew chin chip chop
 city clam clan clap claw clay clip club clue coal coat code coil coin cold comb come cone cook cool
 cope copy cord core cork corn cost cove crab crew crop crow cube cure curl cute dame damp dare dark
-dart dash data date dawn dead deaf deal dear debt deck deed deep deer dent desk dial dice diet dime
+dart dash data date dawn deaf deal dear debt deck deed deep deer dent desk dial dice diet dime
 dine dirt dish dive dock does doll dome done door dose dove down drag draw drew drip drop drum duck
 dull dump dune dusk dust duty each earn ease east easy echo edge edit else epic even ever evil face
 fact fade fail fair fake fall fame fare farm fast fate fear feat feed feel feet fell felt fern file
@@ -48,7 +48,7 @@ size skin skip slab slam slap sled slid slim slip slot slow slug snap snow snug 
 soda sofa soft soil sold sole solo some song soon sore sort soul soup sour span spin spot spun star
 stay stem step stew stir stop such suit sung sunk sure surf swam swan swap swim tail take tale talk
 tall tame tank tape task team tear tell tend tent term tern test than that thaw them then they thin
-this thud tick tide tidy tied tile till tilt time tint tiny tire toad told toll tomb tone took tool
+this thud tick tide tidy tied tile till tilt time tint tiny tire toad told toll tone took tool
 tore torn toss tour town trap tray tree trek trim trio trip trot true tube tuck tuna tune turn tusk
 twig twin type undo unit upon urge used user vain vase vast veil vein vent verb very vest view vine
 vote wade wage wail wait wake walk wall wand want ward warm warn wash wasp wave weak wear weed week
@@ -64,7 +64,7 @@ catch cause cedar chain chair chalk chant charm chart chase cheap cheat check ch
 child chill choir chord cider claim clamp clasp class clean clear clerk cliff climb cling cloak
 clock close cloth cloud clown coach coast comet comic coral count court cover crack craft crane
 crash crate crawl cream creek creep crest crime crisp cross crowd crown crumb crush crust daily
-dance dealt death delta dense depth diner ditch dodge doubt dozen draft drain drama drank drawn
+dance dealt delta dense depth diner ditch dodge doubt dozen draft drain drama drank drawn
 dread dream dress dried drift drill drink drive drone eager eagle early earth eaten eight elbow
 elder elope ember empty enter equal erase error event fable faint faith false feast fence fetch
 fiber field fight final first flake flame flare flash fleet flesh flint float flock flood floor
@@ -72,7 +72,7 @@ flour fluke flute focus force forge forth found frame fresh front frost frown fr
 given glade glare glass gleam glide glint globe gloom glove goose grace grade grain grand grant
 grape graph grasp grass great greed green greet grill grind groan group growl grown guard guess
 guest guide habit haste hatch heard heart hedge heron hinge hoist horse hotel hound house human
-humor ideal igloo image inlet inner input issue knife label labor laden large laser latch later
+humor ideal igloo image inlet inner input issue label labor laden large laser latch later
 laugh layer learn lease least ledge lemon level light limit linen liner lodge logic loose lower
 lunar lunch magic maple march marsh match medal melon merit metal meter might minor model moist
 money month moral motor mound mount mouse mouth music nerve never night noble noise north notch

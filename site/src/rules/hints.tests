@@ -1,12 +1,38 @@
 import crc
 import ./legs { Leg }
+import ./numbered { IceNumber }
 import ./words
 
 expect familiar.upper_ascii().words().all(word => words.is_word(word))
 
-// The numbered ice's pars rest on these words. Before you change them or this sum, see that
-// slow/check_every_ice.stet still passes.
-expect crc.crc32(0, familiar) == 3774625470
+// These words have to cross every numbered ice within its par. Before you change them or this sum,
+// see that slow/check_every_ice.stet still passes.
+expect crc.crc32(0, familiar) == 3282167738
+
+test "a grim word isn't an everyday one, but it's still a word" {
+  word = each("BOMB", "DEAD", "DEATH", "DIE", "KNIFE", "TOMB")
+  expect not familiar.upper_ascii().words().list().has(word) and words.is_word(word)
+}
+
+// The hints from the start of a numbered ice, for as long as there are any.
+fn hints_on(number: IceNumber) -> Text {
+  var game = numbered.start(number), given = List<Text>()
+  while find(game) is some(hint) {
+    game.play(hint.word)
+    given.push("{hint.word} {hint.cost}")
+  }
+
+  given.join(", ")
+}
+
+test "a hint that wasn't a grim word stays as it was" {
+  set_time_limit(120s)
+  expect hints_on(9) == "PIANO 26, CHORD 51, ACE 9"
+  var game = Leg.anadyr.start()
+  expect find(game)?.word == "EASE"
+  game.play("EASE")
+  expect find(game)?.word == "REASON"
+}
 
 test "hints alone get the whales across every leg" {
   set_time_limit(120s)

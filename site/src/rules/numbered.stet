@@ -20,8 +20,8 @@ pub fn read_number(text: Str) -> IceNumber? {
 pub proof fn reads_back(number: IceNumber) { claim read_number("{number}") == number }
 
 // An entry such as "02:104" for each number, ten to a line. It says which draft is that number's
-// chart, and how much breath the hints take to cross it. Finding those out takes too long to do as
-// the page runs, and the answers mustn't change even if the hints do.
+// chart, and how much breath the hints took to cross it when it was made. Finding those out takes
+// too long to do as the page runs, and the answers mustn't change even if the hints do.
 const survey: Str = embed "survey.txt"
 const entry_size = 7
 
@@ -46,7 +46,7 @@ pub fn par(number: IceNumber) -> Int { par_for(surveyed(number, 3, 6)) }
 pub fn par_for(hinted: Size) -> Int {
   claim result % 5 == 0 and 5 * (result - 5) < 6 * hinted <= 5 * result
 
-  // Whoever follows the hints gets three stars.
+  // The crossing that par was set by gets three stars.
   claim hinted <= result
 
   5 * (6 * hinted).ceil_div(25)
