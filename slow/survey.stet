@@ -1,7 +1,7 @@
 // Printed site/src/rules/survey.txt, by choosing each number's first draft that's fit to play.
 //
-// That file must never change, so this is only a record of how it was made. It takes about half an
-// hour of one core's time.
+// That file must never change, so this is only a record of how it was made. It took about half an
+// hour of one core's time. The hints have since lost six grim words, so it would now print another.
 import parallel
 import ../site/src/rules/chart { Chart }
 import ../site/src/rules/drafts

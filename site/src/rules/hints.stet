@@ -4,6 +4,8 @@ import ./game { Game }
 // A hint is only ever one of these everyday words, so that a few of its letters can give it away.
 const familiar: Str = embed "familiar.txt"
 
+pub fn is_everyday(word: Str) -> Bool { familiar.upper_ascii().words().list().has(word) }
+
 pub data Hint { word: Text, dots: Int, cost: Int }
 
 // A pool is worth some breath in itself, or the best hint would often be a nibble at the ice's

@@ -11,7 +11,7 @@ expect crc.crc32(0, familiar) == 3282167738
 
 test "a grim word isn't an everyday one, but it's still a word" {
   word = each("BOMB", "DEAD", "DEATH", "DIE", "KNIFE", "TOMB")
-  expect not familiar.upper_ascii().words().list().has(word) and words.is_word(word)
+  expect not is_everyday(word) and words.is_word(word)
 }
 
 // The hints from the start of a numbered ice, for as long as there are any.

@@ -1,3 +1,4 @@
+import ./hints
 import ./ice { Ground }
 import ./lattice
 import ./passages { Passage }
@@ -12,10 +13,19 @@ table solution(leg: Leg) -> Str {
   :bathurst     => "FEAT FIST SMOKE CRACK HUSH"
 }
 
+// Icy Cape's solution has DEAD, which players may have saved, but which isn't an everyday word.
+fn everyday_solution(leg: Leg) -> Str {
+  if leg == :icy_cape { "HAS ATLAS SODA LODGE ANKLE" } else { solution(leg) }
+}
+
 test "everyday words can cross each leg for three stars" {
   for leg in Leg.all {
     var game = leg.start()
-    for word in solution(leg).words() { game.play(word) }
+    for word in everyday_solution(leg).words() {
+      expect (word, hints.is_everyday(word)) == (word, true)
+      game.play(word)
+    }
+
     expect game.has_arrived() and Passage.leg(leg).stars(game.spent) == 3
   }
 }

@@ -10,7 +10,7 @@ expect [
   "0", "10000", "1.5", "9.0", "abc", "", "-9", "+9", "1e3", "0x9", "4 26", "18446744073709551625",
 ].all(text => read_number(text) is none)
 
-// slow/check_every_ice.stet does this for all of them.
+// slow/check_every_ice.stet does this for all the numbers whose hints never had a grim word.
 test "the hints cross in three to six words, and par follows from what they take" {
   set_time_limit(120s)
   number: IceNumber = each(1, 2, 9, 426, 1000, 2500, 4000, 5500, 7000, 8500, 9999)
@@ -23,6 +23,26 @@ test "the hints cross in three to six words, and par follows from what they take
 
   expect game.has_arrived() and 3 <= count <= 6
   expect par(number) == par_for(game.spent)
+}
+
+// A line for each number that the hints no longer cross within par, with words that do.
+// slow/check_every_ice.stet sees that none is missing.
+const detours: Str = embed "detours.txt"
+
+test "where the hints don't cross within par, other everyday words do" {
+  set_time_limit(120s)
+  expect detours.lines().size == 41
+  for line in detours.lines() {
+    parts = line.words().list()
+    number = read_number(parts[0]) else panic("each line starts with its number")
+    var game = start(number)
+    for word in parts[1..] {
+      expect (word, hints.is_everyday(word)) == (word, true)
+      game.play(word)
+    }
+
+    expect (number, game.has_arrived() and game.spent <= par(number)) == (number, true)
+  }
 }
 
 fn coast_of(charted: Chart) -> List<u8> {
