@@ -2,6 +2,7 @@
 import ./game { Game }
 
 // A hint is only ever one of these everyday words, so that a few of its letters can give it away.
+// They have to suit a child, and hints.tests names the grim ones that must stay out.
 const familiar: Str = embed "familiar.txt"
 
 pub fn is_everyday(word: Str) -> Bool { familiar.upper_ascii().words().list().has(word) }
@@ -17,6 +18,9 @@ pub fn find(game: Game) -> Hint? {
   // A hint can always be played, and does what it says.
   claim if result is some(hint) { is_sound(game, hint) }
 
+  // A word that's kept out of the everyday ones is never a hint.
+  claim if result is some(hint) { is_everyday(hint.word) }
+
   // The page only says that no everyday word moves the whales on if that's so.
   claim if result is none {
     every word in familiar.upper_ascii().words() { not moves_them(game, word) }
@@ -26,7 +30,7 @@ pub fn find(game: Game) -> Hint? {
 }
 
 fn best_of(game: Game, candidates: [Str]) -> Hint? {
-  claim if result is some(hint) { is_sound(game, hint) }
+  claim if result is some(hint) { is_sound(game, hint) and candidates.has(hint.word) }
   claim if result is none {
     every word in candidates { not moves_them(game, word) }
   }
