@@ -430,6 +430,45 @@ test "DREAD and DIET are still hints, though a clue to DIET is DIE" {
   expect status_line(tab) == "DIET takes 34 breath, and moves them 10 dots on."
 }
 
+// What's in the field after each of these presses of Hint.
+fn clues(tab: BrowserTab, presses: Int) -> List<Text> {
+  var given = List<Text>()
+  for _ in 0..presses {
+    ask_for_hint(tab)
+    given.push(tab.value("Word"))
+  }
+
+  given
+}
+
+test "the clues to SPICE go from SPI to the whole word" {
+  set_time_limit(120s)
+  tab = open_game(address: "/?ice=63")
+  expect clues(tab, 4) == ["S", "SP", "SPI", "SPICE"]
+  expect status_line(tab) == "SPICE takes 25 breath, and moves them 10 dots on."
+  tab.type("Word", "SPIX")
+  expect clues(tab, 1) == ["SPICE"]
+}
+
+test "the clues to ASSET go from two letters to four" {
+  set_time_limit(120s)
+  tab = open_game(address: "/?ice=162")
+  spell(tab, "also")
+  expect clues(tab, 4) == ["A", "AS", "ASSE", "ASSET"]
+}
+
+test "what the clues to TITLE pass over can still be typed and cracked" {
+  set_time_limit(120s)
+  tab = open_game(address: "/?ice=270")
+  for word in ["rest", "tease", "sleet"] { spell(tab, word) }
+  expect clues(tab, 3) == ["T", "TI", "TITL"]
+  expect status_line(tab) == "TITL _ would move them 12 dots on. Ask again for another letter."
+  tab.type("Word", "TIT")
+  expect status_line(tab).contains("TIT takes 11 breath")
+  tab.press("enter")
+  expect log(tab)[3..] == ["TIT 11"]
+}
+
 test "where only a grim word would move them on, there's no hint" {
   set_time_limit(120s)
   tab = open_game(address: "/?ice=708")
