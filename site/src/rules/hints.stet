@@ -60,8 +60,16 @@ spec fn moves_them(game: Game, word: Str) -> Bool {
 
 fn worth(hint: Hint) -> F64 { F64(hint.dots) / F64(hint.cost + breath_per_turn) }
 
+// Some everyday words begin with a slur or a rude word.
+fn is_rude(letters: [u8]) -> Bool { letters is "ABO" | "ASS" | "NIG" | "SPIC" | "SPIK" | "TIT" }
+
 // The start of the hint, with one more letter than the player has right so far.
 pub fn Hint.next_clue(self, typed: Str) -> Text {
+  claim @word.starts_with(result)
+
+  // Whatever has been typed, a clue never stops short on something rude.
+  claim result == @word or not is_rude(result)
+
   var right = 0
   while right < min(typed.size, @word.size) and typed[right] == @word[right] { right += 1 }
   @word.first_bytes(right + 1)

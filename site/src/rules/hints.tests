@@ -54,3 +54,14 @@ test "each clue adds a letter to what's right, and drops what's wrong" {
   clues = ["", "C", "CLIP", "SEA", "CLAM", "CLAMP"].map(typed => hint.next_clue(typed[..]))
   expect clues == ["C", "CL", "CLA", "C", "CLAM", "CLAM"]
 }
+
+test "the clues to every everyday word are each of its starts in turn, but for the rude ones" {
+  rude = "ABO ASS NIG SPIC SPIK TIT".words().list()
+  for word in familiar.upper_ascii().words() {
+    hint = Hint { word, dots: 5, cost: 16 }
+    var clues: List<Text> = [hint.next_clue("")]
+    while clues.last() is some(last) and last != word { clues.push(hint.next_clue(last)) }
+    starts = List.filled_by(word.size, i => "{word.first_bytes(i + 1)}")
+    expect clues == starts.filter(start => not rude.has(start))
+  }
+}
