@@ -63,14 +63,22 @@ fn worth(hint: Hint) -> F64 { F64(hint.dots) / F64(hint.cost + breath_per_turn) 
 // Some everyday words begin with a slur or a rude word.
 fn is_rude(letters: [u8]) -> Bool { letters is "ABO" | "ASS" | "NIG" | "SPIC" | "SPIK" | "TIT" }
 
-// The start of the hint, with one more letter than the player has right so far.
+// The start of the hint, with one more letter than the player has right so far, or with another
+// if that would be rude.
 pub fn Hint.next_clue(self, typed: Str) -> Text {
   claim @word.starts_with(result)
+
+  // Asking again and again comes to the whole word.
+  claim if @word.is_ascii() and @word.starts_with(typed) {
+    result == @word or result.size > typed.size
+  }
 
   // Whatever has been typed, a clue never stops short on something rude.
   claim result == @word or not is_rude(result)
 
   var right = 0
   while right < min(typed.size, @word.size) and typed[right] == @word[right] { right += 1 }
-  @word.first_bytes(right + 1)
+  var size = right + 1
+  while size < @word.size and is_rude(@word.first_bytes(size)) { size += 1 }
+  @word.first_bytes(size)
 }
