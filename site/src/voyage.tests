@@ -469,6 +469,31 @@ test "what the clues to TITLE pass over can still be typed and cracked" {
   expect log(tab)[3..] == ["TIT 11"]
 }
 
+fn whole_hint(tab: BrowserTab) -> Text {
+  tab.press_in("Word", "escape")
+  spell_out_hint(tab)
+  tab.value("Word")
+}
+
+test "cracking every hint earns three stars, even after an Undo, a typed word and a reload" {
+  set_time_limit(240s)
+  (number, par) = each((80, 145), (651, 105), (708, 125), (7134, 105))
+  tab = open_game(address: "/?ice={number}")
+  tab.set_reduced_motion(true)
+  first = whole_hint(tab)
+  tab.press_in("Word", "enter")
+  second = whole_hint(tab)
+  expect first != "" and second != ""
+  tab.click("Undo")
+  expect whole_hint(tab) == first
+  spell(tab, first.lower_ascii())
+  tab.reload()
+  expect whole_hint(tab) == second
+  while tab.is_enabled("Hint") and whole_hint(tab) != "" { tab.press_in("Word", "enter") }
+  expect tab.texts(css(".goal")) == ["That's within the par of {par}."]
+  expect tab.count(css(".arrival .earned")) == 3
+}
+
 test "where only a grim word would move them on, there's no hint" {
   set_time_limit(120s)
   tab = open_game(address: "/?ice=708")
