@@ -30,9 +30,6 @@ const rerouted: List<Int> = [
   9624, 9648, 9654, 9695, 9778, 9783, 9825, 9829, 9858, 9872, 9873, 9884, 9929,
 ]
 
-// The numbers that need other words than the hints. numbered.tests plays each line's words.
-const detours: Str = embed "../site/src/rules/detours.txt"
-
 fn is_sound(number: IceNumber) -> Bool {
   var game = numbered.start(number), count = 0
   while hints.find(game) is some(hint) {
@@ -41,11 +38,7 @@ fn is_sound(number: IceNumber) -> Bool {
   }
 
   is_within_par = game.has_arrived() and game.spent <= numbered.par(number)
-  if rerouted.has(number) {
-    has_detour = detours.lines().any(line => line.starts_with("{number} "))
-    return has_detour != is_within_par
-  }
-
+  if rerouted.has(number) { return is_within_par }
   is_within_par and 3 <= count <= 6 and numbered.par(number) == numbered.par_for(game.spent)
 }
 

@@ -45,6 +45,15 @@ test "where the hints don't cross within par, other everyday words do" {
   }
 }
 
+test "the hints cross within par on every number that has a detour" {
+  set_time_limit(240s)
+  line = detours.lines()[each(0..41)]
+  number = read_number(line.cut(' ').0) else panic("each line starts with its number")
+  var game = start(number)
+  while hints.find(game) is some(hint) { game.play(hint.word) }
+  expect (number, game.has_arrived() and game.spent <= par(number)) == (number, true)
+}
+
 fn coast_of(charted: Chart) -> List<u8> {
   charted.sheet.ground.map(ground => if ground == :land { u8(1) } else { u8(0) })
 }
