@@ -4,6 +4,7 @@
 //     stet build slow/check_every_ice.stet && tmp/check_every_ice
 import parallel
 import ../site/src/rules/hints
+import ../site/src/rules/logbook
 import ../site/src/rules/numbered { IceNumber }
 
 // These numbers' pars were set by hints that had a grim word, so today's hints go another way.
@@ -31,15 +32,17 @@ const rerouted: List<Int> = [
 ]
 
 fn is_sound(number: IceNumber) -> Bool {
-  var game = numbered.start(number), count = 0
-  while hints.find(game) is some(hint) {
-    game = game.after(hint.word) else return false
-    count += 1
+  var played = List<Text>(), crossing = logbook.replay(:ice(number), [])
+  while hints.next(:ice(number), crossing) is some(hint) {
+    played.push(hint.word)
+    crossing = logbook.replay(:ice(number), played)
+    if crossing.moves.size < played.size { return false }
   }
 
+  game = crossing.game
   is_within_par = game.has_arrived() and game.spent <= numbered.par(number)
   if rerouted.has(number) { return is_within_par }
-  is_within_par and 3 <= count <= 6 and numbered.par(number) == numbered.par_for(game.spent)
+  is_within_par and 3 <= played.size <= 6 and numbered.par(number) == numbered.par_for(game.spent)
 }
 
 fn main() -> u8 {

@@ -101,8 +101,8 @@ pub action give_clue() {
   skip if running
 
   if @hint is none {
-    now = @game
-    @hint = await worker.run(() => hints.find(now)) else hints.find(now)
+    (here, so_far) = (@passage, @crossing)
+    @hint = await worker.run(() => hints.next(here, so_far)) else hints.next(here, so_far)
   }
 
   if @hint is some(hint) { set_typed(hint.next_clue(@word)) } else { @reports_no_hint = true }

@@ -494,9 +494,30 @@ test "cracking every hint earns three stars, even after an Undo, a typed word an
   expect tab.count(css(".arrival .earned")) == 3
 }
 
+test "a hint that gains no dots says what it's for" {
+  set_time_limit(120s)
+  tab = open_game(address: "/?ice=708")
+  ask_for_hint(tab)
+  expect status_line(tab)
+    == "N _ _ _ would open the way for the next word. Ask again for another letter."
+  spell_out_hint(tab)
+  expect status_line(tab)
+    == "NOON takes 8 breath. It cuts nothing loose yet, but its crack will stay."
+}
+
+test "a player who leaves Ice 80's detour gets the best word" {
+  set_time_limit(120s)
+  tab = open_game(address: "/?ice=80")
+  spell(tab, "aloes")
+  expect log(tab) == ["ALOES 26"]
+  spell_out_hint(tab)
+  expect status_line(tab) == "ATE takes 24 breath, and moves them 14 dots on."
+}
+
 test "where only a grim word would move them on, there's no hint" {
   set_time_limit(120s)
   tab = open_game(address: "/?ice=708")
+  spell(tab, "age")
   ask_for_hint(tab)
   expect tab.value("Word") == "" and status_line(tab) == no_hint
   spell(tab, "bomb")

@@ -1,5 +1,8 @@
-// Finds a word that moves the whales on.
+// Finds a word that helps the whales on.
+import ./detours
 import ./game { Game }
+import ./logbook { Crossing }
+import ./passages { Passage }
 
 // A hint is only ever one of these everyday words, so that a few of its letters can give it away.
 // They have to suit a child, and hints.tests names the grim ones that must stay out.
@@ -9,6 +12,25 @@ pub fn is_everyday(word: Str) -> Bool { familiar.upper_ascii().words().list().ha
 
 pub data Hint { word: Text, dots: Int, cost: Int }
 
+// The hint that the player gets. It's the best word, unless they're following a detour.
+pub fn next(passage: Passage, crossing: Crossing) -> Hint? {
+  claim if result is some(hint) { is_sound(crossing.game, hint) and is_everyday(hint.word) }
+
+  // A detour never leaves the player without a hint, and changes no hint but its own.
+  claim result == find(crossing.game)
+    or (result is some(hint)
+      and detours.across(passage).starts_with(logbook.words_of(crossing.moves) + [hint.word]))
+
+  game = crossing.game
+  word = detours.next_word(passage, crossing.moves.map(move => move.word)) else return find(game)
+  planned = game.plan(word)
+  if is_everyday(word) and game.refusal(word, planned) is none and planned is some(plan) {
+    Hint { word, dots: plan.place - game.place, cost: plan.cost }
+  } else {
+    find(game)
+  }
+}
+
 // A pool is worth some breath in itself, or the best hint would often be a nibble at the ice's
 // edge.
 const breath_per_turn = 15
@@ -16,7 +38,7 @@ const breath_per_turn = 15
 // The everyday word that gains the most dots for its breath, or none if none gains any.
 pub fn find(game: Game) -> Hint? {
   // A hint can always be played, and does what it says.
-  claim if result is some(hint) { is_sound(game, hint) }
+  claim if result is some(hint) { is_sound(game, hint) and hint.dots > 0 }
 
   // A word that's kept out of the everyday ones is never a hint.
   claim if result is some(hint) { is_everyday(hint.word) }
@@ -30,7 +52,7 @@ pub fn find(game: Game) -> Hint? {
 }
 
 fn best_of(game: Game, candidates: [Str]) -> Hint? {
-  claim if result is some(hint) { is_sound(game, hint) and candidates.has(hint.word) }
+  claim if result is some(hint) { is_sound(game, hint) and hint.dots > 0 and candidates.has(hint.word) }
   claim if result is none {
     every word in candidates { not moves_them(game, word) }
   }
@@ -51,7 +73,6 @@ spec fn is_sound(game: Game, hint: Hint) -> Bool {
     and game.refusal(hint.word, plan) is none
     and plan.cost == hint.cost
     and plan.place == game.place + hint.dots
-    and hint.dots > 0
 }
 
 spec fn moves_them(game: Game, word: Str) -> Bool {

@@ -25,35 +25,6 @@ test "the hints cross in three to six words, and par follows from what they take
   expect par(number) == par_for(game.spent)
 }
 
-// A line for each number that the hints no longer cross within par, with words that do.
-// slow/check_every_ice.stet sees that none is missing.
-const detours: Str = embed "detours.txt"
-
-test "where the hints don't cross within par, other everyday words do" {
-  set_time_limit(120s)
-  expect detours.lines().size == 41
-  for line in detours.lines() {
-    parts = line.words().list()
-    number = read_number(parts[0]) else panic("each line starts with its number")
-    var game = start(number)
-    for word in parts[1..] {
-      expect (word, hints.is_everyday(word)) == (word, true)
-      game.play(word)
-    }
-
-    expect (number, game.has_arrived() and game.spent <= par(number)) == (number, true)
-  }
-}
-
-test "the hints cross within par on every number that has a detour" {
-  set_time_limit(240s)
-  line = detours.lines()[each(0..41)]
-  number = read_number(line.cut(' ').0) else panic("each line starts with its number")
-  var game = start(number)
-  while hints.find(game) is some(hint) { game.play(hint.word) }
-  expect (number, game.has_arrived() and game.spent <= par(number)) == (number, true)
-}
-
 fn coast_of(charted: Chart) -> List<u8> {
   charted.sheet.ground.map(ground => if ground == :land { u8(1) } else { u8(0) })
 }

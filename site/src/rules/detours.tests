@@ -1,0 +1,56 @@
+import ./hints { Hint }
+import ./logbook
+import ./numbered
+
+fn detoured() -> List<Passage> {
+  List.filled_by(numbered.last, i => Passage.ice(i + 1)).filter(ice => not across(ice).is_empty())
+}
+
+expect detoured().size == 41 and list.lines().size == 41
+
+fn hint_after(passage: Passage, played: [Text]) -> Hint? {
+  hints.next(passage, logbook.replay(passage, played))
+}
+
+test "the hints cross within par, in everyday words, on every number that has a detour" {
+  set_time_limit(120s)
+  for passage in detoured() {
+    var played = List<Text>()
+    while hint_after(passage, played) is some(hint) { played.push(hint.word) }
+    game = logbook.replay(passage, played).game
+    expect (passage, game.has_arrived() and game.spent <= passage.par()) == (passage, true)
+    expect played == across(passage) and played.all(word => hints.is_everyday(word))
+  }
+}
+
+test "a hint that gains no dots lets the next one take the whales further than it would have" {
+  set_time_limit(120s)
+  var openers = 0
+  for passage in detoured() {
+    detour = across(passage)
+    for i, word in detour {
+      if hint_after(passage, detour[..i])?.dots != 0 { continue }
+      with_it = logbook.replay(passage, detour[..i + 2]).game
+      without_it = logbook.replay(passage, detour[..i] + [detour[i + 1]]).game
+      expect (passage, word, with_it.place > without_it.place) == (passage, word, true)
+      openers += 1
+    }
+  }
+
+  expect openers > 0
+}
+
+test "wherever a player leaves a detour, the hint is the best word again" {
+  set_time_limit(120s)
+  played = each("ALOES", "GASP", "STAGE PLOT", "ALOES GASP", "GASP STAGE")
+    .words()
+    .list()
+    .map(word => "{word}")
+  crossing = logbook.replay(:ice(80), played)
+  expect crossing.moves.size == played.size
+  expect hints.next(:ice(80), crossing) == hints.find(crossing.game)
+}
+
+test "a saved word that's dropped doesn't take the player off a detour" {
+  expect hint_after(:ice(708), ["noon", "QQQ"])?.word == "LABOR"
+}
