@@ -1,4 +1,4 @@
-import test_tabs { BrowserTab, css, wait }
+import test_tabs { BrowserTab, css, open_blank_tab, wait }
 import ./helpers { breath, open_game, spell, status_line }
 
 with test_tabs
@@ -175,4 +175,41 @@ test "the game fits every window, even with the longest title and the longest ki
     expect_fit(tab, width, height)
     expect tab.bounding_box(css("canvas")).height > F64(height) / 3.0
   }
+}
+
+fn open_touch_game(width: Int, height: Int) -> BrowserTab {
+  tab = open_blank_tab()
+  tab.add_touch_screen()
+  tab.set_reduced_motion(true)
+  tab.set_frame_rate(5)
+  tab.resize(width, height)
+  tab.visit("/")
+  tab
+}
+
+test "on a small phone, all of REASON and all of MAMMOTH show in the field" {
+  set_time_limit(120s)
+  (width, height) = each((320, 568), (568, 320), (640, 360), (667, 375))
+  tab = open_touch_game(width, height)
+  spell(tab, "seas")
+  for _ in 0..6 {
+    tab.tap("Hint")
+    wait(100ms)
+  }
+
+  expect tab.value("Word") == "REASON" and not tab.overflows_horizontally("Word")
+  expect_fit(tab, width, height)
+  tab.type("Word", "mammoth")
+  expect not tab.overflows_horizontally("Word")
+  expect_fit(tab, width, height)
+}
+
+test "on a tablet, a tap at Crack's edge cracks the word" {
+  set_time_limit(120s)
+  tab = open_touch_game(each(1024, 1001), 768)
+  tab.type("Word", "seas")
+  crack = tab.bounding_box("Crack")
+  tab.finger_down("Crack", crack.width - 2.0, crack.height / 2.0)
+  tab.finger_up()
+  expect tab.texts(css(".log li")) == ["SEAS 19"]
 }
