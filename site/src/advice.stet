@@ -87,7 +87,12 @@ fn missing_letter(game: Game, word: Str) -> Char {
 // The start of a hint may be a word of its own, and that's the one that Enter would crack.
 pub fn on_clue(game: Game, hint: Hint, start: Str, plan: Plan?) -> Advice {
   blanks = " _".repeat(hint.word.size - start.size)
-  effect = if hint.dots == 0 { "open the way for the next word" } else { "move them {dots(hint.dots)} on" }
+  effect = if hint.dots == 0 {
+    "open the way for the next word"
+  } else {
+    "move them {dots(hint.dots)} on"
+  }
+
   clue = "{start}{blanks} would {effect}. Ask again for another letter."
   if game.refusal(start, plan) is not none { return Advice { text: clue } }
   Advice { text: "{clue} {on_typing(game, start, plan).text}" }

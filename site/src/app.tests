@@ -156,7 +156,7 @@ test "on the smallest phone, either way up, the daily ice fits and its number ca
 }
 
 // These are on both sides of each width and height at which the layout changes.
-const window_widths = [568, 639, 640, 760, 761, 899, 900, 1000, 1001]
+const window_widths: List<Int> = [568, 639, 640, 760, 761, 899, 900, 1000, 1001]
 const window_heights = [320, 480, 481]
 
 test "the game fits every window, even with the longest title and the longest kind of message" {
@@ -212,4 +212,38 @@ test "on a tablet, a tap at Crack's edge cracks the word" {
   tab.finger_down("Crack", crack.width - 2.0, crack.height / 2.0)
   tab.finger_up()
   expect tab.texts(css(".log li")) == ["SEAS 19"]
+}
+
+// Both sides of each width at which any style changes, and a spread between those.
+fn every_window() -> List<(Int, Int)> {
+  changes = [359, 360, 400, 401, 430, 431, 700, 701, 1150, 1151, 1920] + window_widths
+  widths = changes + List.filled_by(25, i => 320 + 40 * i).filter(width => not changes.has(width))
+  widths.map(width => (width, 568))
+    + widths.filter(width => width >= 568).map(width => (width, 320))
+}
+
+// No word in the list is wider than this one.
+const widest_word = "BOWWOWS"
+
+test "in every window, the widest word shows whole, and no button overlaps another" {
+  set_time_limit(240s)
+  tab = if each(true, false) { open_touch_game(320, 568) } else { open_small_game(320, 568) }
+
+  // A numbered ice's card has the most buttons.
+  tab.visit("/?ice=9")
+  for word in ["piano", "chord", "ace"] { spell(tab, word) }
+  tab.type("Word", widest_word)
+  expect tab.is_visible("Copy result")
+
+  var faults = List<Text>()
+  for (width, height) in every_window() {
+    tab.resize(width, height)
+    if tab.overflows_horizontally(css("html, #word")) { faults.push("cut at {width}x{height}") }
+    controls = tab.bounding_boxes(css("button, input"))
+    if controls.any(one => controls.count(other => other.overlaps(one)) > 1) {
+      faults.push("overlap at {width}x{height}")
+    }
+  }
+
+  expect faults == []
 }

@@ -52,7 +52,10 @@ pub fn find(game: Game) -> Hint? {
 }
 
 fn best_of(game: Game, candidates: [Str]) -> Hint? {
-  claim if result is some(hint) { is_sound(game, hint) and hint.dots > 0 and candidates.has(hint.word) }
+  claim if result is some(hint) {
+    is_sound(game, hint) and hint.dots > 0 and candidates.has(hint.word)
+  }
+
   claim if result is none {
     every word in candidates { not moves_them(game, word) }
   }
