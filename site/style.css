@@ -41,7 +41,7 @@ main > .board { position: relative }
   display: grid;
   grid-template:
     "status status status" auto
-    "breath word tools" auto / minmax(0, 1fr) minmax(0, 25rem) minmax(0, 1fr);
+    "breath word tools" auto / minmax(0, 1fr) minmax(0, 25rem) minmax(min-content, 1fr);
   align-items: center;
   gap: 0.55rem 2rem;
   padding: 0.65rem 1.25rem 0.9rem;

@@ -1,18 +1,24 @@
 .word { grid-area: word; display: flex; align-items: center; gap: 0.4rem; margin: 0 }
 
+.slot { flex: 1; container-type: inline-size }
+
+/* In a narrow field the letters close up, and then shrink. The list's widest word has seven, which
+   take 6.5em in a wide font. */
 input {
-  flex: 1;
-  min-width: 0;
+  --room: calc(100cqi - 0.75rem);
+  display: block;
+  width: 100%;
   height: 3rem;
-  font-size: 1.45rem;
+  padding-inline: 0.25rem;
+  font-size: min(1.45rem, var(--room) / 7);
   font-weight: 700;
-  letter-spacing: 0.22em;
+  letter-spacing: min(0.22em, (var(--room) - 6.5em) / 7);
   text-align: center;
   text-transform: uppercase;
   background: #0f2c42;
 }
 
-input::placeholder { font-size: 1rem; font-weight: 400; letter-spacing: 0; text-transform: none }
+input::placeholder { font-size: min(1rem, var(--room) / 9); font-weight: 400; letter-spacing: 0; text-transform: none }
 
 button { align-self: center }
 .crack { height: 3rem; padding-inline: 1.3rem; border-color: #1d4561; background: #143650; color: #b9d0df; font-size: 1.05rem; font-weight: 700 }
@@ -46,8 +52,6 @@ button { align-self: center }
 
 @media (max-height: 480px) and (560px <= width < 640px) {
   .word { gap: 0.2rem }
-  input { padding-inline: 0.3rem; font-size: 1.1rem; letter-spacing: 0.08em }
-  input::placeholder { font-size: 0.8rem }
   .crack { padding-inline: 0.7rem; font-size: 0.95rem }
   .breath p { font-size: 0.78rem }
   .breath b { font-size: 1rem }

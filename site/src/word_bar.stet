@@ -38,19 +38,21 @@ pub view WordForm() {
   }
 
   <form class="word" class.refused={shake.running} on.submit={if not voyage.crack() { shake() }}>
-    <input
-      id={field_id}
-      aria-label="Word"
-      aria-describedby="status"
-      placeholder="Type, or tap letters"
-      autocomplete="off"
-      autocapitalize="characters"
-      spellcheck="false"
-      autofocus
-      value={voyage.typed}
-      on.input={voyage.set_typed(value)}
-      on.keydown.escape={voyage.set_typed("")}
-    />
+    <div class="slot">
+      <input
+        id={field_id}
+        aria-label="Word"
+        aria-describedby="status"
+        placeholder="Type, or tap letters"
+        autocomplete="off"
+        autocapitalize="characters"
+        spellcheck="false"
+        autofocus
+        value={voyage.typed}
+        on.input={voyage.set_typed(value)}
+        on.keydown.escape={voyage.set_typed("")}
+      />
+    </div>
     <button
       type="button"
       class="ghost icon"
