@@ -11,22 +11,25 @@ ACCELERATED = [
 ]
 
 
-def restart_graphics(tab):
+def restart_graphics(tab, meanwhile=lambda: None):
     tab.call("""() => {
         const canvas = document.querySelector('canvas')
         delete canvas.dataset.restored
         canvas.oncontextrestored = () => { canvas.dataset.restored = true }
     }""")
     tab.send("Browser.crashGpuProcess")
+    meanwhile()
     tab.wait_for("canvas[data-restored]")
 
 
 def expect_picture(tab, expected, but_for, when):
+    # Chromium doesn't always smooth an edge the same way, so a pixel that differs alone doesn't count.
     def percent_changed():
-        return 100 * sum(map(differ, tab.picture("canvas"), expected)) / len(expected)
+        changed = list(map(differ, tab.picture("canvas"), expected))
+        return 100 * sum(left and right for left, right in zip(changed, changed[1:])) / len(expected)
 
     is_back = becomes_true(lambda: percent_changed() <= but_for)
-    assert is_back, f"{percent_changed():.1f}% of the picture is wrong {when}."
+    assert is_back, f"{percent_changed():.3g}% of the picture is wrong {when}."
 
 
 # While the picture moves, the whales, the sea's glints and the preview's dots change a little of it.
@@ -41,3 +44,28 @@ for motion, percent_moving in [("no-preference", 1), ("reduce", 0)]:
         before = tab.picture("canvas")
         restart_graphics(tab)
         expect_picture(tab, before, percent_moving, f"after a restart, with motion set to {motion}")
+
+# However often it happens, and whatever is going on, the picture ends up as it would have without it.
+with open_tab(*ACCELERATED) as tab:
+    tab.resize(640, 360)
+    tab.set_media({"prefers-reduced-motion": "reduce"})
+    tab.visit("/?ice=9")
+    tab.spell("piano")
+    expected = tab.picture("canvas")
+
+    tab.click(".tools button:nth-child(2)")  # Undo
+    restart_graphics(tab, meanwhile=lambda: tab.spell("piano"))
+    expect_picture(tab, expected, 0, "after a word was cracked during a restart")
+
+    tab.resize(360, 640)
+    restart_graphics(tab, meanwhile=lambda: tab.resize(640, 360))
+    expect_picture(tab, expected, 0, "after the phone was turned during a restart")
+
+    def come_back():
+        time.sleep(3)
+        tab.send("Page.bringToFront")
+
+    tab.send("Target.createTarget", url="about:blank")
+    assert becomes_true(lambda: tab.call("() => document.hidden"))
+    restart_graphics(tab, meanwhile=come_back)
+    expect_picture(tab, expected, 0, "after a restart while the tab was hidden")
