@@ -55,11 +55,19 @@ fn letter_under(event: PointerEvent) -> u8? {
   if distance <= max(tap_radius, camera.scale()) { letter } else { none }
 }
 
+// Whether the browser's graphics have restarted since the last frame, which wipes every canvas.
+var was_wiped = false
+
 fn animate(canvas: HTMLCanvasElement) {
   pen = canvas.get_context("2d") else return
+  canvas.on_contextrestored(_ => @was_wiped = true)
   var scene = Scene(), last_frame = await Window.next_frame()
   loop {
     now = await Window.next_frame()
+    if @was_wiped {
+      scene.forget_layer()
+      @was_wiped = false
+    }
 
     shot = Shot { game: voyage.game, preview: @preview, breakup: show.breakup, age: show.age() }
     if show.prefers_stillness() {

@@ -36,6 +36,9 @@ pub fn Scene.advance(edit self, shot: Shot, seconds: F64) {
 // Puts the whales straight where they belong.
 pub fn Scene.hold_still(edit self, shot: Shot) { @pod = Pod(shot.course()) }
 
+// Has the next frame paint the ice and land afresh.
+pub fn Scene.forget_layer(edit self) { @layer = none }
+
 pub fn Scene.draw(edit self, brush: Brush, shot: Shot) {
   // Until the crack has run its length, the ice is shown as it was.
   if shot.breakup is some(breakup) and shot.age < breakup.parts_at() {
