@@ -66,6 +66,13 @@ class Tab:
         target = self.send("Target.createTarget", url="about:blank")["targetId"]
         self.session = self.send("Target.attachToTarget", targetId=target, flatten=True)["sessionId"]
 
+        # A low frame rate keeps the scripts quick.
+        self.send("Page.enable")
+        self.send("Page.addScriptToEvaluateOnNewDocument", source="""{
+            const request = requestAnimationFrame
+            requestAnimationFrame = callback => setTimeout(() => request(callback), 200)
+        }""")
+
     def send(self, method, **params):
         self.last_id += 1
         command = {"id": self.last_id, "method": method, "params": params}
@@ -103,6 +110,8 @@ class Tab:
 
     def picture(self, selector):
         """The red, green and blue of each pixel of the screen where this element is, row by row."""
+        for _ in range(2):
+            self.call("() => new Promise(requestAnimationFrame)")
         box = self.call("selector => document.querySelector(selector).getBoundingClientRect().toJSON()", selector)
         channels = self.call("""async (png, box) => {
             const file = new Blob([Uint8Array.from(atob(png), character => character.charCodeAt(0))])

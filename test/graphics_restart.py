@@ -32,25 +32,23 @@ def expect_picture(tab, expected, but_for, when):
     assert is_back, f"{percent_changed():.3g}% of the picture is wrong {when}."
 
 
-# While the picture moves, the whales, the sea's glints and the preview's dots change a little of it.
-for motion, percent_moving in [("no-preference", 1), ("reduce", 0)]:
-    with open_tab(*ACCELERATED) as tab:
-        tab.resize(640, 360)
+with open_tab(*ACCELERATED) as tab:
+    tab.resize(640, 360)
+    tab.visit("/?ice=9")
+    tab.spell("piano")
+    tab.type("tea")
+    time.sleep(10)  # PIANO's slab drifts off, and the whales swim to its pool.
+
+    # While the picture moves, the whales, the sea's glints and the preview's dots change a little of it.
+    for motion, percent_moving in [("no-preference", 1), ("reduce", 0)]:
         tab.set_media({"prefers-reduced-motion": motion})
-        tab.visit("/?ice=9")
-        tab.spell("piano")
-        tab.type("tea")
-        time.sleep(10)  # PIANO's slab drifts off, and the whales swim to its pool.
         before = tab.picture("canvas")
         restart_graphics(tab)
         expect_picture(tab, before, percent_moving, f"after a restart, with motion set to {motion}")
 
-# However often it happens, and whatever is going on, the picture ends up as it would have without it.
-with open_tab(*ACCELERATED) as tab:
-    tab.resize(640, 360)
-    tab.set_media({"prefers-reduced-motion": "reduce"})
-    tab.visit("/?ice=9")
-    tab.spell("piano")
+    # However often it happens, and whatever is going on, the picture ends up as it would have without it.
+    for _ in "tea":
+        tab.click("[aria-label='Erase a letter']")
     expected = tab.picture("canvas")
 
     tab.click(".tools button:nth-child(2)")  # Undo
