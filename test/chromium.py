@@ -108,19 +108,26 @@ class Tab:
         self.send("Emulation.setEmulatedMedia",
                   features=[{"name": name, "value": value} for name, value in features.items()])
 
-    def picture(self, selector):
-        """The red, green and blue of each pixel of the screen where this element is, row by row."""
+    def pictures(self, selector, part=1):
+        """For each match, the colors of the screen's pixels in its box, or in that part of it at its middle."""
         for _ in range(2):
             self.call("() => new Promise(requestAnimationFrame)")
-        box = self.call("selector => document.querySelector(selector).getBoundingClientRect().toJSON()", selector)
-        channels = self.call("""async (png, box) => {
-            const file = new Blob([Uint8Array.from(atob(png), character => character.charCodeAt(0))])
-            const pen = new OffscreenCanvas(box.width, box.height).getContext('2d', { willReadFrequently: true })
-            pen.drawImage(await createImageBitmap(file), -Math.round(box.x), -Math.round(box.y))
-            return [...pen.getImageData(0, 0, pen.canvas.width, pen.canvas.height).data].join()
-        }""", self.send("Page.captureScreenshot")["data"], box)
-        values = json.loads(f"[{channels}]")
-        return list(zip(values[0::4], values[1::4], values[2::4]))
+        found = self.call("""async (png, selector, part) => {
+            const screen = await createImageBitmap(new Blob([Uint8Array.from(atob(png), byte => byte.charCodeAt(0))]))
+            return JSON.stringify([...document.querySelectorAll(selector)].map(element => {
+                const box = element.getBoundingClientRect()
+                const [width, height] = [box.width, box.height].map(size => Math.round(size * part))
+                const pen = new OffscreenCanvas(width, height).getContext('2d', { willReadFrequently: true })
+                pen.drawImage(screen,
+                    -Math.round(box.x + (box.width - width) / 2), -Math.round(box.y + (box.height - height) / 2))
+                return [...pen.getImageData(0, 0, width, height).data]
+            }))
+        }""", self.send("Page.captureScreenshot")["data"], selector, part)
+        return [list(zip(values[0::4], values[1::4], values[2::4])) for values in json.loads(found)]
+
+    def picture(self, selector):
+        [only] = self.pictures(selector)
+        return only
 
     def wait_for(self, selector):
         is_there = "selector => document.querySelector(selector) !== null"
