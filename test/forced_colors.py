@@ -1,10 +1,16 @@
 #!/usr/bin/env python3
 """In a high-contrast theme, light or dark, the page still shows the game as it stands."""
+import json
 import sys
 
 from chromium import differ, open_tab
 
 SOUND = "[aria-label=Sound]"
+
+# These earn three stars, two and one, and the other legs have none.
+PROGRESS = {"anadyr": {"best": 70}, "st_lawrence": {"best": 150}, "bering": {"best": 181}}
+EARNED = [3, 2, 1, 0, 0, 0, 0]
+
 faults = []
 
 
@@ -47,6 +53,16 @@ def check_theme(tab, scheme, background):
     for state in ["on", "off"]:
         expect(f"Whether {scheme} Sound shows when it's {state}", any(shapes(f"{SOUND} svg")[0]), True)
         tab.click(SOUND)
+
+    # A control that's chosen or pressed has its colors forced in another way, so each is tried both ways.
+    for choice in [{"leg": leg} for leg in [*PROGRESS, "point_hope"]] + [{"ice": 9}]:
+        tab.call("book => localStorage.setItem('logbook', book)", json.dumps({**choice, "entries": PROGRESS}))
+        tab.visit("/")
+        tab.click(SOUND)
+        wanted = ["solid" if star < count else "hollow" for count in EARNED for star in range(3)]
+        expect(f"With {choice}, the {scheme} legs' row of stars", stars("nav"), wanted)
+        blanks = [i for i, shape in enumerate(shapes("button, input, svg, .bead, .bar")) if len(set(shape)) == 1]
+        expect(f"With {choice}, the list of {scheme} parts that are blank", blanks, [])
 
 
 for scheme, background in [("light", (255, 255, 255)), ("dark", (0, 0, 0))]:
