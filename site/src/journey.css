@@ -118,3 +118,9 @@ p { margin: 0 }
   h2, .score { font-size: 1.05rem }
   .choices { padding-bottom: 0.5rem }
 }
+
+/* A high-contrast theme has no gold, so a star that isn't earned is hollow. */
+@media (forced-colors: active) {
+  .stars span { color: CanvasText }
+  .stars span:not(.earned) :global(svg) { fill: none }
+}

@@ -56,3 +56,10 @@ button { align-self: center }
   .breath p { font-size: 0.78rem }
   .breath b { font-size: 1rem }
 }
+
+/* A high-contrast theme would take away the backgrounds, which are all that the bar is made of. */
+@media (forced-colors: active) {
+  .bar { forced-color-adjust: none; border: 1px solid CanvasText; background: Canvas }
+  .kept { background: CanvasText }
+  .needed, .short .needed { background: repeating-linear-gradient(120deg, CanvasText 0 5px, Canvas 5px 9px) }
+}
