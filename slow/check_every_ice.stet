@@ -33,7 +33,7 @@ const rerouted: List<Int> = [
 
 fn is_sound(number: IceNumber) -> Bool {
   var played = List<Text>(), crossing = logbook.replay(:ice(number), [])
-  while hints.next(:ice(number), crossing) is some(hint) {
+  while hints.for_player(:ice(number), crossing) is some(hint) {
     played.push(hint.word)
     crossing = logbook.replay(:ice(number), played)
     if crossing.moves.size < played.size { return false }

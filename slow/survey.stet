@@ -13,7 +13,7 @@ data Choice { draft: Int, breath: Int }
 // The breath that the hints take, if they get across in three to six words.
 fn hinted_breath(charted: Chart) -> Int? {
   var crossing = Game(charted, Strength { lungs: 55, reach: 7 }), count = 0
-  while hints.find(crossing) is some(hint) {
+  while hints.best_word(crossing) is some(hint) {
     crossing = try crossing.after(hint.word)
     count += 1
   }

@@ -9,7 +9,7 @@ fn detoured() -> List<Passage> {
 expect detoured().size == 41 and list.lines().size == 41
 
 fn hint_after(passage: Passage, played: [Text]) -> Hint? {
-  hints.next(passage, logbook.replay(passage, played))
+  hints.for_player(passage, logbook.replay(passage, played))
 }
 
 test "the hints cross within par, in everyday words, on every number that has a detour" {
@@ -48,7 +48,7 @@ test "wherever a player leaves a detour, the hint is the best word again" {
     .map(word => "{word}")
   crossing = logbook.replay(:ice(80), played)
   expect crossing.moves.size == played.size
-  expect hints.next(:ice(80), crossing) == hints.find(crossing.game)
+  expect hints.for_player(:ice(80), crossing) == hints.best_word(crossing.game)
 }
 
 test "a saved word that's dropped doesn't take the player off a detour" {

@@ -1,34 +1,40 @@
-// Finds a word that helps the whales on.
+// Finds a word that helps the whales on. The page asks `for_player`.
 import ./detours
-import ./game { Game }
+import ./game { Game, Plan }
 import ./logbook { Crossing }
 import ./passages { Passage }
 
 // A hint is only ever one of these everyday words, so that a few of its letters can give it away.
 // They have to suit a child, and hints.tests names the grim ones that must stay out.
-const familiar: Str = embed "familiar.txt"
+const everyday: Str = embed "everyday.txt"
 
-pub fn is_everyday(word: Str) -> Bool { familiar.upper_ascii().words().list().has(word) }
+pub fn is_everyday(word: Str) -> Bool { everyday.upper_ascii().words().list().has(word) }
 
 pub data Hint { word: Text, dots: Int, cost: Int }
 
+fn Hint.new(game: Game, word: Str, plan: Plan) -> Hint {
+  Hint { word, dots: plan.place - game.place, cost: plan.cost }
+}
+
 // The hint that the player gets. It's the best word, unless they're following a detour.
-pub fn next(passage: Passage, crossing: Crossing) -> Hint? {
+pub fn for_player(passage: Passage, crossing: Crossing) -> Hint? {
   claim if result is some(hint) { is_sound(crossing.game, hint) and is_everyday(hint.word) }
 
   // A detour never leaves the player without a hint, and changes no hint but its own.
-  claim result == find(crossing.game)
+  claim result == best_word(crossing.game)
     or (result is some(hint)
       and detours.across(passage).starts_with(logbook.words_of(crossing.moves) + [hint.word]))
 
+  along_detour(passage, crossing) else best_word(crossing.game)
+}
+
+// The detour's next word, if the player is on one. It's passed over if it isn't fit to be a hint.
+fn along_detour(passage: Passage, crossing: Crossing) -> Hint? {
   game = crossing.game
-  word = detours.next_word(passage, crossing.moves.map(move => move.word)) else return find(game)
-  planned = game.plan(word)
-  if is_everyday(word) and game.refusal(word, planned) is none and planned is some(plan) {
-    Hint { word, dots: plan.place - game.place, cost: plan.cost }
-  } else {
-    find(game)
-  }
+  word = try detours.next_word(passage, crossing.moves.map(move => move.word))
+  plan = game.plan(word)
+  if not is_everyday(word) or game.refusal(word, plan) is not none { return none }
+  Hint(game, word, try plan)
 }
 
 // A pool is worth some breath in itself, or the best hint would often be a nibble at the ice's
@@ -36,7 +42,7 @@ pub fn next(passage: Passage, crossing: Crossing) -> Hint? {
 const breath_per_turn = 15
 
 // The everyday word that gains the most dots for its breath, or none if none gains any.
-pub fn find(game: Game) -> Hint? {
+pub fn best_word(game: Game) -> Hint? {
   // A hint can always be played, and does what it says.
   claim if result is some(hint) { is_sound(game, hint) and hint.dots > 0 }
 
@@ -45,10 +51,10 @@ pub fn find(game: Game) -> Hint? {
 
   // The page only says that no everyday word moves the whales on if that's so.
   claim if result is none {
-    every word in familiar.upper_ascii().words() { not moves_them(game, word) }
+    every word in everyday.upper_ascii().words() { not moves_them(game, word) }
   }
 
-  best_of(game, familiar.upper_ascii().words().list())
+  best_of(game, everyday.upper_ascii().words().list())
 }
 
 fn best_of(game: Game, candidates: [Str]) -> Hint? {
@@ -63,7 +69,7 @@ fn best_of(game: Game, candidates: [Str]) -> Hint? {
   var best: Hint? = none
   for word in candidates {
     plan = game.plan(word) else continue
-    hint = Hint { word, dots: plan.place - game.place, cost: plan.cost }
+    hint = Hint(game, word, plan)
     is_better = hint.dots > 0 and (best.map(other => worth(hint) > worth(other)) else true)
     if is_better and game.refusal(word, plan) is none { best = hint }
   }

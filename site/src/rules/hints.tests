@@ -3,11 +3,11 @@ import ./legs { Leg }
 import ./numbered { IceNumber }
 import ./words
 
-expect familiar.upper_ascii().words().all(word => words.is_word(word))
+expect everyday.upper_ascii().words().all(word => words.is_word(word))
 
 // These words have to cross every numbered ice within its par. Before you change them or this sum,
 // see that slow/check_every_ice.stet still passes.
-expect crc.crc32(0, familiar) == 3282167738
+expect crc.crc32(0, everyday) == 3282167738
 
 test "a grim word isn't an everyday one, but it's still a word" {
   word = each("BOMB", "DEAD", "DEATH", "DIE", "KNIFE", "TOMB")
@@ -17,7 +17,7 @@ test "a grim word isn't an everyday one, but it's still a word" {
 // The hints from the start of a numbered ice, for as long as there are any.
 fn hints_on(number: IceNumber) -> Text {
   var game = numbered.start(number), given = List<Text>()
-  while find(game) is some(hint) {
+  while best_word(game) is some(hint) {
     game.play(hint.word)
     given.push("{hint.word} {hint.cost}")
   }
@@ -29,9 +29,9 @@ test "a hint that wasn't a grim word stays as it was" {
   set_time_limit(120s)
   expect hints_on(9) == "PIANO 26, CHORD 51, ACE 9"
   var game = Leg.anadyr.start()
-  expect find(game)?.word == "EASE"
+  expect best_word(game)?.word == "EASE"
   game.play("EASE")
-  expect find(game)?.word == "REASON"
+  expect best_word(game)?.word == "REASON"
 }
 
 test "hints alone get the whales across every leg" {
@@ -39,13 +39,13 @@ test "hints alone get the whales across every leg" {
   for leg in Leg.all {
     var game = leg.start()
     while not game.has_arrived() {
-      hint = find(game) else panic("there's no hint on {leg.title} at {game.place}")
+      hint = best_word(game) else panic("there's no hint on {leg.title} at {game.place}")
       place = game.place
       game.play(hint.word)
       expect game.place == place + hint.dots
     }
 
-    expect find(game) is none
+    expect best_word(game) is none
   }
 }
 
@@ -57,7 +57,7 @@ test "each clue adds a letter to what's right, and drops what's wrong" {
 
 test "the clues to every everyday word are each of its starts in turn, but for the rude ones" {
   rude = "ABO ASS NIG SPIC SPIK TIT".words().list()
-  for word in familiar.upper_ascii().words() {
+  for word in everyday.upper_ascii().words() {
     hint = Hint { word, dots: 5, cost: 16 }
     var clues: List<Text> = [hint.next_clue("")]
     while clues.last() is some(last) and last != word { clues.push(hint.next_clue(last)) }

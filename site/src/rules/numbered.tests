@@ -16,7 +16,7 @@ test "the hints cross in three to six words, and par follows from what they take
   number: IceNumber = each(1, 2, 9, 426, 1000, 2500, 4000, 5500, 7000, 8500, 9999)
   var game = start(number), count = 0
   expect (game.breath, game.strength) == (55, Strength { lungs: 55, reach: 7 })
-  while hints.find(game) is some(hint) {
+  while hints.best_word(game) is some(hint) {
     game.play(hint.word)
     count += 1
   }
