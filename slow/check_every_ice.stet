@@ -3,9 +3,8 @@
 //
 //     stet build slow/check_every_ice.stet && tmp/check_every_ice
 import parallel
-import ../site/src/rules/hints
-import ../site/src/rules/logbook
 import ../site/src/rules/numbered { IceNumber }
+import ../site/src/rules/trials
 
 // These numbers' pars were set by hints that had a grim word, so today's hints go another way.
 const rerouted: List<Int> = [
@@ -32,17 +31,12 @@ const rerouted: List<Int> = [
 ]
 
 fn is_sound(number: IceNumber) -> Bool {
-  var played = List<Text>(), crossing = logbook.replay(:ice(number), [])
-  while hints.for_player(:ice(number), crossing) is some(hint) {
-    played.push(hint.word)
-    crossing = logbook.replay(:ice(number), played)
-    if crossing.moves.size < played.size { return false }
-  }
-
-  game = crossing.game
-  is_within_par = game.has_arrived() and game.spent <= numbered.par(number)
+  crossing = trials.by_hints(:ice(number))
+  is_within_par = trials.is_within_par(:ice(number), crossing)
   if rerouted.has(number) { return is_within_par }
-  is_within_par and 3 <= played.size <= 6 and numbered.par(number) == numbered.par_for(game.spent)
+  is_within_par
+    and 3 <= crossing.moves.size <= 6
+    and numbered.par(number) == numbered.par_for(crossing.game.spent)
 }
 
 fn main() -> u8 {

@@ -1,6 +1,7 @@
 import ./hints { Hint }
 import ./logbook
 import ./numbered
+import ./trials
 
 fn detoured() -> List<Passage> {
   List.filled_by(numbered.last, i => Passage.ice(i + 1)).filter(ice => not across(ice).is_empty())
@@ -15,10 +16,9 @@ fn hint_after(passage: Passage, played: [Text]) -> Hint? {
 test "the hints cross within par, in everyday words, on every number that has a detour" {
   set_time_limit(120s)
   for passage in detoured() {
-    var played = List<Text>()
-    while hint_after(passage, played) is some(hint) { played.push(hint.word) }
-    game = logbook.replay(passage, played).game
-    expect (passage, game.has_arrived() and game.spent <= passage.par()) == (passage, true)
+    crossing = trials.by_hints(passage)
+    expect (passage, trials.is_within_par(passage, crossing)) == (passage, true)
+    played = crossing.moves.map(move => move.word)
     expect played == across(passage) and played.all(word => hints.is_everyday(word))
   }
 }

@@ -1,6 +1,6 @@
 import crc
 import ./legs { Leg }
-import ./numbered { IceNumber }
+import ./trials
 import ./words
 
 expect everyday.upper_ascii().words().all(word => words.is_word(word))
@@ -14,39 +14,17 @@ test "a grim word isn't an everyday one, but it's still a word" {
   expect not is_everyday(word) and words.is_word(word)
 }
 
-// The hints from the start of a numbered ice, for as long as there are any.
-fn hints_on(number: IceNumber) -> Text {
-  var game = numbered.start(number), given = List<Text>()
-  while best_word(game) is some(hint) {
-    game.play(hint.word)
-    given.push("{hint.word} {hint.cost}")
-  }
-
-  given.join(", ")
-}
-
-test "a hint that wasn't a grim word stays as it was" {
+test "the hint is the everyday word that gains the most dots for its breath" {
   set_time_limit(120s)
-  expect hints_on(9) == "PIANO 26, CHORD 51, ACE 9"
-  var game = Leg.anadyr.start()
-  expect best_word(game)?.word == "EASE"
-  game.play("EASE")
-  expect best_word(game)?.word == "REASON"
+  expect trials.by_hints(:ice(9)).moves.map(move => "{move.word} {move.cost}")
+    == ["PIANO 26", "CHORD 51", "ACE 9"]
+  expect trials.by_hints(:leg(:anadyr)).moves.map(move => move.word) == ["EASE", "REASON"]
 }
 
 test "hints alone get the whales across every leg" {
   set_time_limit(120s)
-  for leg in Leg.all {
-    var game = leg.start()
-    while not game.has_arrived() {
-      hint = best_word(game) else panic("there's no hint on {leg.title} at {game.place}")
-      place = game.place
-      game.play(hint.word)
-      expect game.place == place + hint.dots
-    }
-
-    expect best_word(game) is none
-  }
+  leg = each(Leg.all)
+  expect trials.by_hints(:leg(leg)).game.has_arrived()
 }
 
 test "each clue adds a letter to what's right, and drops what's wrong" {

@@ -1,6 +1,6 @@
 import crc
-import ./hints
 import ./lattice
+import ./trials
 
 expect [100, 101, 104, 105].map(hinted => par_for(hinted)) == [120, 125, 125, 130]
 
@@ -14,15 +14,10 @@ expect [
 test "the hints cross in three to six words, and par follows from what they take" {
   set_time_limit(120s)
   number: IceNumber = each(1, 2, 9, 426, 1000, 2500, 4000, 5500, 7000, 8500, 9999)
-  var game = start(number), count = 0
-  expect (game.breath, game.strength) == (55, Strength { lungs: 55, reach: 7 })
-  while hints.best_word(game) is some(hint) {
-    game.play(hint.word)
-    count += 1
-  }
-
-  expect game.has_arrived() and 3 <= count <= 6
-  expect par(number) == par_for(game.spent)
+  expect (start(number).breath, start(number).strength) == (55, Strength { lungs: 55, reach: 7 })
+  crossing = trials.by_hints(:ice(number))
+  expect crossing.game.has_arrived() and 3 <= crossing.moves.size <= 6
+  expect par(number) == par_for(crossing.game.spent)
 }
 
 fn coast_of(charted: Chart) -> List<u8> {

@@ -1,0 +1,27 @@
+// Plays a whole crossing by its hints, for the tests and the scripts in slow/. The page never does.
+import ./game { Game }
+import ./hints { Hint }
+import ./logbook { Crossing, Move }
+import ./passages { Passage }
+
+// What comes of cracking every hint that the page gives, from the start.
+pub fn by_hints(passage: Passage) -> Crossing {
+  follow(passage.start(), so_far => hints.for_player(passage, so_far))
+}
+
+// This goes on for as long as there's a hint, and panics at one that doesn't do what it says.
+fn follow(take start: Game, hint_for: fn(Crossing) -> Hint?) -> Crossing {
+  var crossing = Crossing { game: start, moves: [] }
+  while hint_for(crossing) is some(hint) {
+    promised = crossing.game.place + hint.dots
+    crossing.game.play(hint.word) catch _ { panic("the hint {hint.word} is refused") }
+    if crossing.game.place != promised { panic("the hint {hint.word} gains the wrong dots") }
+    crossing.moves.push(Move { word: hint.word, cost: hint.cost })
+  }
+
+  crossing
+}
+
+pub fn is_within_par(passage: Passage, crossing: Crossing) -> Bool {
+  crossing.game.has_arrived() and crossing.game.spent <= passage.par()
+}
