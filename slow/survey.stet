@@ -1,24 +1,20 @@
 // Printed site/src/rules/survey.txt, by choosing each number's first draft that's fit to play.
 //
-// That file must never change, so this is only a record of how it was made. It took about half an
-// hour of one core's time. The hints have since lost six grim words, so it would now print another.
+// That file must never change, so this is only a record of how it was made. It takes about half an
+// hour of one core's time.
 import parallel
 import ../site/src/rules/chart { Chart }
 import ../site/src/rules/drafts
 import ../site/src/rules/game { Game, Strength }
-import ../site/src/rules/hints
+import ../site/src/rules/trials
 
 data Choice { draft: Int, breath: Int }
 
 // The breath that the hints take, if they get across in three to six words.
 fn hinted_breath(charted: Chart) -> Int? {
-  var crossing = Game(charted, Strength { lungs: 55, reach: 7 }), count = 0
-  while hints.best_word(crossing) is some(hint) {
-    crossing = try crossing.after(hint.word)
-    count += 1
-  }
-
-  if crossing.has_arrived() and 3 <= count <= 6 { crossing.spent } else { none }
+  crossing = trials.as_surveyed(Game(charted, Strength { lungs: 55, reach: 7 }))
+  is_fit = crossing.game.has_arrived() and 3 <= crossing.moves.size <= 6
+  if is_fit { crossing.game.spent } else { none }
 }
 
 fn first_fit(number: Int, from: Int) -> Choice {

@@ -23,6 +23,11 @@ test "the hints cross within par, in everyday words, on every number that has a 
   }
 }
 
+test "a number has a detour only where the best words don't cross within par" {
+  set_time_limit(120s)
+  expect detoured().filter(ice => trials.is_within_par(ice, trials.by_best_words(ice))) == []
+}
+
 test "a hint that gains no dots lets the next one take the whales further than it would have" {
   set_time_limit(120s)
   var openers = 0

@@ -6,7 +6,7 @@ import ./passages { Passage }
 
 // A hint is only ever one of these everyday words, so that a few of its letters can give it away.
 // They have to suit a child, and hints.tests names the grim ones that must stay out.
-const everyday: Str = embed "everyday.txt"
+pub const everyday: Str = embed "everyday.txt"
 
 pub fn is_everyday(word: Str) -> Bool { everyday.upper_ascii().words().list().has(word) }
 
@@ -57,7 +57,8 @@ pub fn best_word(game: Game) -> Hint? {
   best_of(game, everyday.upper_ascii().words().list())
 }
 
-fn best_of(game: Game, candidates: [Str]) -> Hint? {
+// Of words that tie, this takes the first.
+pub fn best_of(game: Game, candidates: [Str]) -> Hint? {
   claim if result is some(hint) {
     is_sound(game, hint) and hint.dots > 0 and candidates.has(hint.word)
   }

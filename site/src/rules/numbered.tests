@@ -10,7 +10,7 @@ expect [
   "0", "10000", "1.5", "9.0", "abc", "", "-9", "+9", "1e3", "0x9", "4 26", "18446744073709551625",
 ].all(text => read_number(text) is none)
 
-// slow/check_every_ice.stet does this for all the numbers whose hints never had a grim word.
+// slow/check_every_ice.stet does these two for all the numbers.
 test "the hints cross in three to six words, and par follows from what they take" {
   set_time_limit(120s)
   number: IceNumber = each(1, 2, 9, 426, 1000, 2500, 4000, 5500, 7000, 8500, 9999)
@@ -18,6 +18,13 @@ test "the hints cross in three to six words, and par follows from what they take
   crossing = trials.by_hints(:ice(number))
   expect crossing.game.has_arrived() and 3 <= crossing.moves.size <= 6
   expect par(number) == par_for(crossing.game.spent)
+}
+
+test "where the survey's hints had a grim word, par follows from what those took" {
+  set_time_limit(120s)
+  number: IceNumber = each(23, 80, 629, 708)
+  surveyed = trials.as_surveyed(start(number))
+  expect trials.has_grim_word(surveyed) and par(number) == par_for(surveyed.game.spent)
 }
 
 fn coast_of(charted: Chart) -> List<u8> {
