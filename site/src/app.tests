@@ -1,5 +1,5 @@
-import test_tabs { BrowserTab, css, open_blank_tab, wait }
-import ./helpers { breath, open_game, spell, status_line }
+import test_tabs { BrowserTab, css, wait }
+import ./helpers { ask_for_hint, breath, log, open_game, spell, status_line }
 
 with test_tabs
 
@@ -84,19 +84,12 @@ fn shows_in(tab: BrowserTab, panel: Str, part: Str) -> Bool {
   outer.y <= inner.y and inner.y + inner.height <= outer.y + outer.height
 }
 
-fn open_small_game(width: Int, height: Int) -> BrowserTab {
-  tab = open_game()
-  tab.set_reduced_motion(true)
-  tab.resize(width, height)
-  tab
-}
-
 const small_screens = [(320, 568), (375, 667), (667, 375), (844, 390)]
 
 test "on a small screen, each panel opens with its top showing" {
   set_time_limit(120s)
   (width, height) = each(small_screens)
-  tab = open_small_game(width, height)
+  tab = open_game(window: (width, height), is_still: true)
   tab.click("How to play")
   expect shows_in(tab, "dialog", "h2")
   tab.press("escape")
@@ -108,7 +101,7 @@ test "on a small screen, each panel opens with its top showing" {
 
 test "a small screen doesn't scroll sideways" {
   (width, height) = each(small_screens)
-  expect not open_small_game(width, height).overflows_horizontally(css("html"))
+  expect not open_game(window: (width, height), is_still: true).overflows_horizontally(css("html"))
 }
 
 fn expect_fit(tab: BrowserTab, width: Int, height: Int) {
@@ -130,7 +123,7 @@ fn expect_fit(tab: BrowserTab, width: Int, height: Int) {
 }
 
 test "at 568 by 320 the whole game fits, before a word and after it" {
-  tab = open_small_game(568, 320)
+  tab = open_game(window: (568, 320), is_still: true)
   expect_fit(tab, 568, 320)
   spell(tab, "seas")
   expect_fit(tab, 568, 320)
@@ -139,7 +132,7 @@ test "at 568 by 320 the whole game fits, before a word and after it" {
 test "on the smallest phone, either way up, the daily ice fits and its number can be typed" {
   set_time_limit(120s)
   (width, height) = each((320, 568), (568, 320))
-  tab = open_small_game(width, height)
+  tab = open_game(window: (width, height), is_still: true)
   tab.click("Daily ice")
   tab.type("Ice number", "0")
   tab.click("Open")
@@ -163,10 +156,7 @@ test "the game fits every window, even with the longest title and the longest ki
   set_time_limit(120s)
   tab = open_game()
   tab.click("St. Lawrence Island, 0 stars")
-  for _ in 0..3 {
-    tab.click("Hint")
-    wait(100ms)
-  }
+  for _ in 0..3 { ask_for_hint(tab) }
 
   expect status_line(tab).size > 135
   windows = window_widths.flat_map(width => window_heights.map(height => (width, height)))
@@ -177,20 +167,10 @@ test "the game fits every window, even with the longest title and the longest ki
   }
 }
 
-fn open_touch_game(width: Int, height: Int) -> BrowserTab {
-  tab = open_blank_tab()
-  tab.add_touch_screen()
-  tab.set_reduced_motion(true)
-  tab.set_frame_rate(5)
-  tab.resize(width, height)
-  tab.visit("/")
-  tab
-}
-
 test "on a small phone, all of REASON and all of MAMMOTH show in the field" {
   set_time_limit(120s)
   (width, height) = each((320, 568), (568, 320), (640, 360), (667, 375))
-  tab = open_touch_game(width, height)
+  tab = open_game(window: (width, height), is_still: true, has_touch: true)
   spell(tab, "seas")
   for _ in 0..6 {
     tab.tap("Hint")
@@ -206,12 +186,12 @@ test "on a small phone, all of REASON and all of MAMMOTH show in the field" {
 
 test "on a tablet, a tap at Crack's edge cracks the word" {
   set_time_limit(120s)
-  tab = open_touch_game(each(1024, 1001), 768)
+  tab = open_game(window: (each(1024, 1001), 768), is_still: true, has_touch: true)
   tab.type("Word", "seas")
   crack = tab.bounding_box("Crack")
   tab.finger_down("Crack", crack.width - 2.0, crack.height / 2.0)
   tab.finger_up()
-  expect tab.texts(css(".log li")) == ["SEAS 19"]
+  expect log(tab) == ["SEAS 19"]
 }
 
 // Both sides of each width at which any style changes, and a spread between those.
@@ -227,10 +207,10 @@ const widest_word = "BOWWOWS"
 
 test "in every window, the widest word shows whole, and no button overlaps another" {
   set_time_limit(240s)
-  tab = if each(true, false) { open_touch_game(320, 568) } else { open_small_game(320, 568) }
 
   // A numbered ice's card has the most buttons.
-  tab.visit("/?ice=9")
+  has_touch = each(true, false)
+  tab = open_game(address: "/?ice=9", window: (320, 568), is_still: true, has_touch: has_touch)
   for word in ["piano", "chord", "ace"] { spell(tab, word) }
   tab.type("Word", widest_word)
   expect tab.is_visible("Copy result")

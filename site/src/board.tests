@@ -1,6 +1,6 @@
 import json
-import test_tabs { BoundingBox, css, open_blank_tab }
-import ./helpers { click_node, open_game, pixel_of, spell, status_line }
+import test_tabs { BoundingBox, css }
+import ./helpers { click_node, log, open_game, pixel_of, spell, status_line }
 import ./rules/logbook { Logbook }
 
 with test_tabs
@@ -13,7 +13,7 @@ test "clicking the spots spells a word, and bare ice adds nothing" {
   for (x, y) in seas { click_node(tab, x, y) }
   expect tab.value("Word") == "SEAS"
   tab.press("enter")
-  expect tab.texts(css(".log li")) == ["SEAS 19"]
+  expect log(tab) == ["SEAS 19"]
 }
 
 test "a letter that has drifted off can't be clicked or spelled" {
@@ -28,11 +28,7 @@ test "a letter that has drifted off can't be clicked or spelled" {
 }
 
 test "a phone turns the chart, and its spots can be tapped without raising the keyboard" {
-  tab = open_blank_tab()
-  tab.add_touch_screen()
-  tab.resize(390, 760)
-  tab.set_frame_rate(5)
-  tab.visit("/")
+  tab = open_game(window: (390, 760), has_touch: true)
   tab.focus("Crack")
   for (x, y) in seas {
     (left, top) = pixel_of(tab, x, y)
@@ -68,8 +64,7 @@ test "a browser's shortcut spells nothing" {
 }
 
 test "the list of words doesn't hide the B by St. Lawrence Island's south shore" {
-  tab = open_game()
-  tab.resize(800, 600)
+  tab = open_game(window: (800, 600))
   tab.click("St. Lawrence Island, 0 stars")
   for word in ["boat", "smell"] { spell(tab, word) }
   canvas = tab.bounding_box(css("canvas"))
@@ -96,7 +91,7 @@ test "nothing lies over the ice during a crossing, however long that is, in any 
   expect book.record(:leg(:bathurst), [], played)
   tab = open_game()
   tab.store(:local, "logbook", json.encode(book))
-  expect tab.count(css(".log li")) == played.size
+  expect log(tab).size == played.size
   for (width, height) in [(1920, 1080), (1366, 650), (800, 600), (667, 375), (390, 760)] {
     tab.resize(width, height)
     canvas = tab.bounding_box(css("canvas"))

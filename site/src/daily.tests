@@ -1,11 +1,9 @@
-import test_tabs { BrowserTab, css, open_blank_tab, wait }
-import ./helpers { breath, clock_at, open_game, spell }
+import test_tabs { BrowserTab, css, wait }
+import ./helpers { breath, clock_at, crossing, open_game, spell }
 
 with test_tabs
 
 fn offer(tab: BrowserTab) -> List<Text> { tab.texts(css(".today, .streak")) }
-
-fn crossing(tab: BrowserTab) -> List<Text> { tab.texts(css("hgroup b, .moves li")) }
 
 fn choose(tab: BrowserTab, number: Str) {
   tab.click("Daily ice")
@@ -24,10 +22,7 @@ test "today's ice goes by the player's own calendar" {
     ("2026-12-31T12:00:00Z", "UTC", 1),
   )
   with Clock = clock_at(moment) {
-    tab = open_blank_tab()
-    tab.set_time_zone(zone)
-    tab.set_frame_rate(5)
-    tab.visit("/")
+    tab = open_game(zone: zone)
     tab.click("Daily ice")
     expect offer(tab) == ["Streak: 0", "Today: Ice {number}"]
     tab.click("Today: Ice {number}")
@@ -97,8 +92,7 @@ test "the streak grows with each gap that's filled, and Cross again doesn't brea
   set_time_limit(120s)
   with Clock = clock_at("2027-01-09T12:00:00Z") {
     bests = [4, 6, 7, 8, 10].map(number => "\"ice_{number}\":\{\"best\":99}").join(",")
-    tab = open_game(saved: "\{\"entries\":\{{bests}}}")
-    tab.set_reduced_motion(true)
+    tab = open_game(saved: "\{\"entries\":\{{bests}}}", is_still: true)
     expect streak_shown(tab) == "Streak: 3"
     choose(tab, "9")
     for word in ["piano", "chord", "ace"] { spell(tab, word) }
@@ -112,10 +106,7 @@ test "the streak grows with each gap that's filled, and Cross again doesn't brea
 }
 
 test "on a phone, choosing an ice doesn't raise the keyboard over it" {
-  tab = open_blank_tab()
-  tab.add_touch_screen()
-  tab.set_frame_rate(5)
-  tab.visit("/")
+  tab = open_game(has_touch: true)
   tab.tap("Daily ice")
   tab.tap(css(".today"))
   expect crossing(tab) == ["Ice 60"] and not tab.is_focused("Word")

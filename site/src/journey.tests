@@ -1,5 +1,5 @@
 import test_tabs { BrowserTab, css, wait }
-import ./helpers { breath, clock_at, open_game, spell, status_line }
+import ./helpers { breath, clock_at, log, open_game, spell, status_line }
 
 with test_tabs
 
@@ -68,7 +68,7 @@ test "the last card adds up every leg's stars, and crossing again leaves them al
   expect card(tab) == [] and tab.texts(css(".tally")) == ["0 breath spent, par 145"]
   expect tab.is_visible("Cape Bathurst, 3 stars") and tab.is_visible("Bering Strait, 2 stars")
   tab.click("Gulf of Anadyr, 1 star")
-  expect tab.texts(css(".log li")) == ["SEA 12"]
+  expect log(tab) == ["SEA 12"]
 }
 
 expect verdict(:leg(:anadyr), 106) == "Cross in 105 for a second star."
@@ -91,7 +91,7 @@ test "undoing the last word while the whales swim brings no card" {
   spell(tab, "reason")
   tab.click("Undo")
   wait(7s)
-  expect card(tab) == [] and tab.texts(css(".log li")) == ["SEAS 19"]
+  expect card(tab) == [] and log(tab) == ["SEAS 19"]
 }
 
 test "the arrow keys go along the legs, and an old card doesn't take the focus from them" {
@@ -107,8 +107,7 @@ test "the arrow keys go along the legs, and an old card doesn't take the focus f
 
 // Leaves the word that gets them across in the field.
 fn open_at_last_word(is_still: Bool) -> BrowserTab {
-  tab = open_game()
-  tab.set_reduced_motion(is_still)
+  tab = open_game(is_still: is_still)
   spell(tab, "clam")
   tab.type("Word", "talent")
   tab
@@ -179,8 +178,7 @@ test "a saved crossing that has a grim word opens as it was" {
 }
 
 test "a numbered ice's card outlasts a double Enter, and then leads to another ice" {
-  tab = open_game(address: "/?ice=9")
-  tab.set_reduced_motion(true)
+  tab = open_game(address: "/?ice=9", is_still: true)
   for word in ["piano", "chord", "ace"] { spell(tab, word) }
   tab.press("enter")
   expect card(tab) == [

@@ -1,12 +1,10 @@
-import test_tabs { BrowserTab, css, open_blank_tab, wait }
-import ./helpers { breath, open_game, spell, status_line }
+import test_tabs { css, wait }
+import ./helpers { breath, crossing, open_game, spell, status_line }
 
 with test_tabs
 
 const bad_number = "Choose ice from 1 to 9999."
 const on_leg_three = `{"leg":"bering","entries":{"bering":{"words":["SLUSH"]}}}`
-
-fn crossing(tab: BrowserTab) -> List<Text> { tab.texts(css("hgroup b, .moves li")) }
 
 test "a link opens its ice with any progress, and a reload returns to what was showing" {
   set_time_limit(120s)
@@ -31,11 +29,8 @@ test "a number is the same ice in another browser, on another day and with other
   seen = (first.name_of(css("canvas")), first.texts(css(".tally")))
   first.close()
   wait(30h)
-  second = open_blank_tab(browser: "phone")
-  second.set_time_zone("Asia/Tokyo")
-  second.set_frame_rate(5)
-  second.store(:local, "logbook", on_leg_three)
-  second.visit("/?ice=426")
+  second =
+    open_game(saved: on_leg_three, address: "/?ice=426", zone: "Asia/Tokyo", browser: "phone")
   expect (second.name_of(css("canvas")), second.texts(css(".tally"))) == seen
   expect seen.0.ends_with(
     "are P, O, L, C, N, E, F, A, H, S, H, E, G, S, O, L, T, P, I, R, N, E, A, T, U, A, M."

@@ -1,5 +1,5 @@
 import test_tabs { css, wait }
-import ./helpers { open_game, spell }
+import ./helpers { log, open_game, spell }
 
 with test_tabs
 
@@ -12,7 +12,7 @@ test "the sound can be turned off in the middle of a crack, and stays off" {
   wait(5s)
   tab.reload()
   expect tab.attribute("Sound", "aria-pressed") == "false"
-  expect tab.texts(css(".log li")) == ["SEAS 19"]
+  expect log(tab) == ["SEAS 19"]
 }
 
 test "the help opens and closes, and keys pressed in it spell nothing" {
@@ -29,8 +29,7 @@ test "the help opens and closes, and keys pressed in it spell nothing" {
 }
 
 test "on a phone, the help opens at its beginning" {
-  tab = open_game()
-  tab.resize(375, 667)
+  tab = open_game(window: (375, 667))
   tab.click("How to play")
   wait(500ms)
   expect tab.bounding_box(css("#help-title")).y > 0.0

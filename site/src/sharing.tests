@@ -1,4 +1,4 @@
-import test_tabs { css, open_blank_tab, wait }
+import test_tabs { css, wait }
 import ./helpers { open_game }
 
 test summary {
@@ -20,9 +20,7 @@ test "Copy result copies the card's figures, and a link that opens its ice" with
   expect tab.is_visible("Copied.") and lines.size == 2 and lines[0] == first_line
   expect lines[1].starts_with("http") and lines[1].ends_with("/?ice=9")
 
-  friend = open_blank_tab(browser: "friend")
-  friend.set_frame_rate(5)
-  friend.visit("/" + lines[1].split('/').list()[3..].join("/"))
+  friend = open_game(address: "/" + lines[1].split('/').list()[3..].join("/"), browser: "friend")
   expect friend.texts(css("hgroup b")) == ["Ice 9"]
 }
 
@@ -44,8 +42,7 @@ Refusing is Copier {
 test "if the browser refuses, the card shows the text" with test_tabs, Copier = Refusing {} {
   set_time_limit(120s)
   (width, height) = each((320, 568), (568, 320), (667, 375), (844, 390))
-  tab = open_game(saved: crossed)
-  tab.resize(width, height)
+  tab = open_game(saved: crossed, window: (width, height))
   tab.click("Copy result")
   wait(200ms)
   expect not tab.is_visible("Copied.") and tab.texts(css("pre"))[0].starts_with(first_line)

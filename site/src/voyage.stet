@@ -102,7 +102,8 @@ pub action give_clue() {
 
   if @hint is none {
     (here, so_far) = (@passage, @crossing)
-    @hint = await worker.run(() => hints.for_player(here, so_far)) else hints.for_player(here, so_far)
+    @hint =
+      await worker.run(() => hints.for_player(here, so_far)) else hints.for_player(here, so_far)
   }
 
   if @hint is some(hint) { set_typed(hint.next_clue(@word)) } else { @reports_no_hint = true }

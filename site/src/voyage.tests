@@ -1,11 +1,9 @@
 import json
 import test_tabs { BrowserTab, css, wait }
-import ./helpers { breath, open_game, spell, status_line }
+import ./helpers { ask_for_hint, breath, log, open_game, spell, status_line, words_on }
 import ./rules/legs { Leg }
 
 with test_tabs
-
-fn log(tab: BrowserTab) -> List<Text> { tab.texts(css(".log li")) }
 
 test "Undo takes back one word at a time, with the breath that it took" {
   tab = open_game()
@@ -95,11 +93,6 @@ fn play_three_legs(tab: BrowserTab) {
   spell(tab, "slush")
 }
 
-fn words_on(tab: BrowserTab, leg: Str) -> List<Text> {
-  tab.click(leg)
-  tab.texts(css(".moves li")).map(move => "{move.cut(' ').0}")
-}
-
 test "taking back a leg's words leaves the other legs as they were" {
   set_time_limit(120s)
   tab = open_game()
@@ -146,8 +139,7 @@ test "nothing that a tab does replaces words that it never showed, or takes it t
   set_time_limit(120s)
   change = each(Change.all)
   (other_leg, unseen) = each((Leg.anadyr, "SEAS DIM MAT"), (Leg.bering, "CLAM"))
-  tab = open_game()
-  tab.set_reduced_motion(true)
+  tab = open_game(is_still: true)
   spell(tab, "seas")
   if change == :cross_again { spell(tab, "reason") }
   if change == :start_over { tab.click("Start over") }
@@ -331,11 +323,6 @@ test "a tab that missed some damage saves all the rest with its own word" {
   expect log(tab) == ["SEA 12"] and words_on(tab, "Bering Strait, 0 stars") == ["SLUSH"]
 }
 
-fn ask_for_hint(tab: BrowserTab) {
-  tab.click("Hint")
-  wait(100ms)
-}
-
 test "a hint comes a letter at a time, and does what it promised" {
   tab = open_game()
   ask_for_hint(tab)
@@ -407,8 +394,7 @@ test "a numbered ice's hints go round a grim word" {
   set_time_limit(120s)
   (number, hinted) =
     each((401, "HARM 25, CEDAR 23, SHIP 43"), (629, "TRUST 23, POINT 36, RIBBON 21"))
-  tab = open_game(address: "/?ice={number}")
-  tab.set_reduced_motion(true)
+  tab = open_game(address: "/?ice={number}", is_still: true)
   for _ in 0..3 {
     spell_out_hint(tab)
     tab.press_in("Word", "enter")
@@ -478,8 +464,7 @@ fn whole_hint(tab: BrowserTab) -> Text {
 test "cracking every hint earns three stars, even after an Undo, a typed word and a reload" {
   set_time_limit(240s)
   (number, par) = each((80, 145), (651, 105), (708, 125), (7134, 105))
-  tab = open_game(address: "/?ice={number}")
-  tab.set_reduced_motion(true)
+  tab = open_game(address: "/?ice={number}", is_still: true)
   first = whole_hint(tab)
   tab.press_in("Word", "enter")
   second = whole_hint(tab)

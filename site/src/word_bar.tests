@@ -1,5 +1,5 @@
-import test_tabs { BrowserTab, css }
-import ./helpers { breath, click_node, open_game, spell, status_line }
+import test_tabs { BrowserTab }
+import ./helpers { breath, click_node, log, open_game, spell, status_line }
 
 with test_tabs
 
@@ -17,11 +17,11 @@ test "anything but A to Z is refused, apart from spaces round the word" {
   for typed in ["paté", "sea s", "séasonals"] {
     spell(tab, typed)
     expect tab.value("Word") == typed and status_line(tab) == "Use only the letters A to Z."
-    expect breath(tab) == "Breath 60 of 60" and tab.count(css(".log li")) == 0
+    expect breath(tab) == "Breath 60 of 60" and log(tab) == []
   }
 
   spell(tab, "  seasons ")
-  expect tab.texts(css(".log li")) == ["SEASONS 42"]
+  expect log(tab) == ["SEASONS 42"]
 }
 
 // Every way that the page has of changing what's in the field.
@@ -65,12 +65,12 @@ test "however the field is filled it keeps all of it, and Enter cracks that word
     fill_field(tab, way, text)
     tab.press_in("Word", "enter")
     expect tab.value("Word").lower_ascii() == text
-    expect (text, breath(tab), tab.count(css(".log li"))) == (text, "Breath 60 of 60", 0)
+    expect (text, breath(tab), log(tab)) == (text, "Breath 60 of 60", [])
   }
 
   fill_field(tab, way, "   seasons")
   tab.press_in("Word", "enter")
-  expect tab.texts(css(".log li")) == ["SEASONS 42"]
+  expect log(tab) == ["SEASONS 42"]
 }
 
 test "Erase takes off a space, or all of a character that's made of several" {
@@ -101,5 +101,5 @@ test "GIMP is refused on the leg that has its letters" {
   tab = open_game()
   tab.click("Bering Strait, 0 stars")
   spell(tab, "GIMP")
-  expect status_line(tab) == "GIMP isn't in the word list." and tab.count(css(".log li")) == 0
+  expect status_line(tab) == "GIMP isn't in the word list." and log(tab) == []
 }

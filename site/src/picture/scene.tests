@@ -73,13 +73,6 @@ test "the preview lights the spots that the word would use, and not their twins"
   expect lit.map(spot => (spot.node.x, spot.node.y)) == [(22, 8), (31, 11), (23, 15)]
 }
 
-// With reduced motion, the preview's dots stand still and each word lands at once.
-fn open_still_game() -> BrowserTab {
-  tab = open_game()
-  tab.set_reduced_motion(true)
-  tab
-}
-
 fn preview(tab: BrowserTab, word: Str) {
   tab.type("Word", word)
   wait(400ms)
@@ -101,7 +94,7 @@ fn percent_marked(tab: BrowserTab, from: Node, to: Node) -> Int {
 
 test "the preview draws what's paid for as a solid line, and only dots what's free" {
   set_time_limit(120s)
-  tab = open_still_game()
+  tab = open_game(is_still: true)
   spell(tab, "sea")
   (s, e, a) = (at(22, 8), at(31, 11), at(23, 15))
   wait(400ms)
@@ -129,7 +122,7 @@ fn number_on(tab: BrowserTab, spot: Node, visit: Int) -> List<Bool> {
 // alike.
 test "a stop's number is its place in the word, whatever comes after it" {
   set_time_limit(120s)
-  tab = open_still_game()
+  tab = open_game(is_still: true)
   s = at(22, 8)
   preview(tab, "s")
   one = number_on(tab, s, visit: 1)
@@ -148,7 +141,7 @@ test "a stop's number is its place in the word, whatever comes after it" {
 
 test "a spot shows its own letter, lit or not, wherever it comes in the word" {
   set_time_limit(120s)
-  tab = open_still_game()
+  tab = open_game(is_still: true)
   s = shapes.position(at(22, 8))
   wait(400ms)
   unlit = glyph_at(tab, s, 0.2)
@@ -163,7 +156,7 @@ test "a spot shows its own letter, lit or not, wherever it comes in the word" {
 }
 
 test "only a word that can be cracked is orange, and rings the dot that the whales would reach" {
-  tab = open_still_game()
+  tab = open_game(is_still: true)
   dot = shapes.route_points(Leg.anadyr.start().chart.route)[9]
   rim = shapes.position(at(22, 8)) - Vector { x: 0.46 }
   for (word, can_crack, moves_them) in [
@@ -187,7 +180,7 @@ test "the gold dots are the eight ahead of the calf" {
 
 test "a weaker calf has fewer gold dots, and a pool beyond them shows its air" {
   set_time_limit(120s)
-  tab = open_still_game()
+  tab = open_game(is_still: true)
   tab.click("Icy Cape, 0 stars")
   spell(tab, "pond")
   wait(400ms)
@@ -208,7 +201,7 @@ test "a weaker calf has fewer gold dots, and a pool beyond them shows its air" {
 
 // STAGE leaves ice on one side of the last gold dot, so the whales stay where they are.
 test "a gold dot that has no air yet is seen to touch the ice" {
-  tab = open_still_game()
+  tab = open_game(is_still: true)
   tab.click("Point Barrow, 0 stars")
   spell(tab, "stage")
   wait(400ms)
@@ -232,7 +225,7 @@ test "the crack runs in the word's order, and its slab is seen to drift off" {
 }
 
 test "the whole of an old crack is drawn, whichever way its seams lie" {
-  tab = open_still_game()
+  tab = open_game(is_still: true)
   spell(tab, "dim")
   wait(400ms)
   crack = shapes.crack_points(lattice.line(at(56, 18), at(35, 17)))
@@ -241,7 +234,7 @@ test "the whole of an old crack is drawn, whichever way its seams lie" {
 
 test "ice, water and rock stay in their places as the window changes" {
   set_time_limit(120s)
-  tab = open_still_game()
+  tab = open_game(is_still: true)
   for (width, height, pixel_ratio) in [(1280, 800, 1.0), (900, 800, 1.0), (390, 760, 2.0)] {
     tab.resize(width, height, pixel_ratio: pixel_ratio)
     wait(400ms)
@@ -263,6 +256,7 @@ test "an old crack stays drawn, after a reload too" {
 }
 
 test "with reduced motion, the pool and the whales are there at once" {
+  // The page also has to notice a setting that changes while it's open.
   tab = open_game()
   tab.set_reduced_motion(true)
   wait(600ms)
@@ -326,8 +320,7 @@ fn lies_upright(tab: BrowserTab) -> Bool {
 test "no message turns the chart, where the canvas is nearly square" {
   set_time_limit(120s)
   (width, height, is_upright) = each((360, 640, true), (320, 568, false), (320, 600, true))
-  tab = open_still_game()
-  tab.resize(width, height)
+  tab = open_game(window: (width, height), is_still: true)
   tab.click("St. Lawrence Island, 0 stars")
   expect lies_upright(tab) == is_upright
   for press in 1..=6 {
