@@ -210,3 +210,11 @@ test "with a best on every number but one, Another ice finds that one" {
   tab.click("Another ice")
   expect tab.texts(css("hgroup b")) == ["Ice 7777"]
 }
+
+test "from a numbered ice, the Tab key reaches the legs" {
+  tab = open_game(saved: `{"ice":9}`)
+  expect tab.count(css(`[role="tab"][aria-selected="true"]`)) == 0
+  expect tab.count(css(`[role="tab"][tabindex="0"]`)) == 1
+  tab.click("Gulf of Anadyr, 0 stars")
+  expect tab.texts(css("hgroup b")) == ["Gulf of Anadyr"]
+}
