@@ -167,7 +167,7 @@ test "the game fits every window, even with the longest title and the longest ki
   }
 }
 
-test "on a small phone, all of REASON and all of MAMMOTH show in the field" {
+test "on a small phone, a long word shows whole in the field, whether it's hinted or typed" {
   set_time_limit(120s)
   (width, height) = each((320, 568), (568, 320), (640, 360), (667, 375))
   tab = open_game(window: (width, height), is_still: true, has_touch: true)

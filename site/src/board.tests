@@ -63,7 +63,7 @@ test "a browser's shortcut spells nothing" {
   expect tab.value("Word") == ""
 }
 
-test "the list of words doesn't hide the B by St. Lawrence Island's south shore" {
+test "the list of words doesn't hide a letter by the south shore" {
   tab = open_game(window: (800, 600))
   tab.click("St. Lawrence Island, 0 stars")
   for word in ["boat", "smell"] { spell(tab, word) }

@@ -72,7 +72,7 @@ test "at each letter of each leg's hint, the page says what Enter would do just 
   }
 }
 
-test "where DIE would be the hint, the next best word is, and DIE can still be typed" {
+test "a grim word that's as good as the hint is passed over, but can be typed" {
   set_time_limit(120s)
   tab = open_game(saved: `{"leg":"point_hope"}`)
   spell(tab, "heard")
@@ -87,7 +87,7 @@ test "where DIE would be the hint, the next best word is, and DIE can still be t
   expect status_line(tab) == "DIE takes 16 breath, and moves them 8 dots on."
 }
 
-test "where DEAD would be the hint, the next best word is, and DEAD can still be cracked" {
+test "a grim word that's better than the hint is passed over, but can be cracked" {
   set_time_limit(120s)
   tab = open_game(saved: `{"leg":"bathurst"}`)
   for word in ["first", "east"] { spell(tab, word) }
@@ -113,7 +113,7 @@ test "a numbered ice's hints go round a grim word" {
   expect tab.count(css(".arrival .earned")) == 3
 }
 
-test "DREAD and DIET are still hints, though a clue to DIET is DIE" {
+test "a hint may be much like a grim word, and its clue may spell one" {
   set_time_limit(120s)
   tab = open_game(address: "/?ice=286")
   spell_out_hint(tab)
@@ -125,7 +125,7 @@ test "DREAD and DIET are still hints, though a clue to DIET is DIE" {
   expect status_line(tab) == "DIET takes 34 breath, and moves them 10 dots on."
 }
 
-test "the clues to SPICE go from SPI to the whole word" {
+test "a clue passes over a rude start, even if that gives the whole word" {
   set_time_limit(120s)
   tab = open_game(address: "/?ice=63")
   expect clues(tab, 4) == ["S", "SP", "SPI", "SPICE"]
@@ -134,14 +134,14 @@ test "the clues to SPICE go from SPI to the whole word" {
   expect clues(tab, 1) == ["SPICE"]
 }
 
-test "the clues to ASSET go from two letters to four" {
+test "after a rude start is passed over, the clues go on a letter at a time" {
   set_time_limit(120s)
   tab = open_game(address: "/?ice=162")
   spell(tab, "also")
   expect clues(tab, 4) == ["A", "AS", "ASSE", "ASSET"]
 }
 
-test "what the clues to TITLE pass over can still be typed and cracked" {
+test "a rude start that the clues pass over can be typed and cracked" {
   set_time_limit(120s)
   tab = open_game(address: "/?ice=270")
   for word in ["rest", "tease", "sleet"] { spell(tab, word) }

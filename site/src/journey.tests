@@ -169,7 +169,7 @@ test "the last leg's card offers today's ice, which moves on at midnight" {
   }
 }
 
-test "a saved crossing that has a grim word opens as it was" {
+test "a grim word in a saved crossing counts like any other" {
   saved = `{"ice":629,"entries":{"ice_629":{"words":["TRUST","POINT","BOMB"],"best":80}}}`
   tab = open_game(saved: saved)
   expect card(tab)[1..5] == ["80 breath in 3 words", "TRUST 23", "POINT 36", "BOMB 21"]

@@ -75,10 +75,10 @@ test "a link opens its ice while the browser can't save" {
   expect crossing(tab) == ["Ice 9"]
 }
 
-test "a damaged best on one ice loses nothing else, and old progress opens unchanged" {
+test "a damaged best on one ice loses nothing else, of the numbered ice or of the legs" {
   set_time_limit(120s)
-  old_progress = `{"leg":"bering","entries":{"anadyr":{"words":["CLAM","TALENT"],"best":47},"bering":{"words":["SLUSH"]}}}`
-  tab = open_game(saved: old_progress)
+  legs_only = `{"leg":"bering","entries":{"anadyr":{"words":["CLAM","TALENT"],"best":47},"bering":{"words":["SLUSH"]}}}`
+  tab = open_game(saved: legs_only)
   expect status_line(tab).starts_with("The calf can swim")
   tab.visit("/?ice=2")
   for word in ["earn", "rapid", "tied", "gong"] { spell(tab, word) }

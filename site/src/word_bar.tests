@@ -89,7 +89,7 @@ test "the space bar presses a button, and types nothing" {
   expect tab.value("Word") == "sea"
 }
 
-test "a slur is refused, and a word that was missing is previewed" {
+test "a slur is refused, and a word that's in the list is previewed" {
   tab = open_game()
   spell(tab, "PAPIST")
   expect status_line(tab) == "PAPIST isn't in the word list."
@@ -97,7 +97,7 @@ test "a slur is refused, and a word that was missing is previewed" {
   expect status_line(tab) == "LEAPT takes 26 breath. Ice comes loose, but no gold dot is cleared."
 }
 
-test "GIMP is refused on the leg that has its letters" {
+test "a slur is refused on any leg that has its letters" {
   tab = open_game()
   tab.click("Bering Strait, 0 stars")
   spell(tab, "GIMP")
