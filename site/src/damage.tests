@@ -1,7 +1,7 @@
 // Saved progress that can't all be read or played.
 import json
 import test_tabs { css, wait }
-import ./helpers { ask_for_hint, breath, log, open_game, spell, status_line, words_on }
+import ./helpers { ask_for_hint, breath, crossing, log, open_game, spell, status_line, words_on }
 import ./rules/legs { Leg }
 import ./rules/logbook { Logbook }
 
@@ -24,6 +24,12 @@ test "saved words that can't be played are dropped, and the game goes on" {
   expect log(tab) == [] and status_line(tab) == damage_notice
   tab.press_in("Word", "escape")
   expect status_line(tab).ends_with("Try SEAS.")
+}
+
+test "a saved word is played by its letters alone, and its other characters aren't damage" {
+  tab = open_game(saved: `{"entries":{"anadyr":{"words":["s-e a","seas"]}}}`)
+  expect crossing(tab) == ["Gulf of Anadyr", "SEA 12", "SEAS 7"]
+  expect status_line(tab).starts_with("The calf can swim")
 }
 
 test "a saved crossing stops before a slur with no message, and keeps its stars" {

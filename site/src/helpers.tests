@@ -41,6 +41,18 @@ pub fn ask_for_hint(tab: BrowserTab) {
   wait(100ms)
 }
 
+// Presses Hint until the whole word is in the field.
+pub fn spell_out_hint(tab: BrowserTab) {
+  ask_for_hint(tab)
+  while status_line(tab).contains("Ask again") { ask_for_hint(tab) }
+}
+
+pub fn whole_hint(tab: BrowserTab) -> Text {
+  tab.press_in("Word", "escape")
+  spell_out_hint(tab)
+  tab.value("Word")
+}
+
 pub fn status_line(tab: BrowserTab) -> Text { tab.texts(css("#status")).join("") }
 
 pub fn breath(tab: BrowserTab) -> Text { tab.texts(css(".breath span")).join(" ") }

@@ -1,7 +1,9 @@
 // The Hint button, its clues and its messages. Which word is the hint is tested in rules/.
 import json
 import test_tabs { BrowserTab, css, wait }
-import ./helpers { ask_for_hint, breath, log, open_game, spell, status_line }
+import ./helpers {
+  ask_for_hint, breath, log, open_game, spell, spell_out_hint, status_line, whole_hint,
+}
 import ./advice
 import ./rules/legs { Leg }
 import ./rules/logbook { Logbook }
@@ -9,18 +11,6 @@ import ./rules/logbook { Logbook }
 with test_tabs
 
 const no_hint = "No one everyday word moves them on from here. Try two together, or Undo."
-
-// Presses Hint until the whole word is in the field.
-fn spell_out_hint(tab: BrowserTab) {
-  ask_for_hint(tab)
-  while status_line(tab).contains("Ask again") { ask_for_hint(tab) }
-}
-
-fn whole_hint(tab: BrowserTab) -> Text {
-  tab.press_in("Word", "escape")
-  spell_out_hint(tab)
-  tab.value("Word")
-}
 
 // What's in the field after each of these presses of Hint.
 fn clues(tab: BrowserTab, presses: Int) -> List<Text> {
@@ -189,6 +179,18 @@ test "a player who leaves Ice 80's detour gets the best word" {
   expect log(tab) == ["ALOES 26"]
   spell_out_hint(tab)
   expect status_line(tab) == "ATE takes 24 breath, and moves them 14 dots on."
+}
+
+test "Undo puts a player who has left a detour back on it" {
+  set_time_limit(120s)
+  tab = open_game(address: "/?ice=80")
+  spell(tab, "ALOES")
+  tab.click("Undo")
+  spell_out_hint(tab)
+  expect status_line(tab) == "STAGE takes 43 breath, and moves them 14 dots on."
+  tab.press_in("Word", "enter")
+  spell_out_hint(tab)
+  expect status_line(tab) == "GASP takes 11 breath, and moves them 2 dots on."
 }
 
 test "where only a grim word would move them on, there's no hint" {

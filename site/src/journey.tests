@@ -199,6 +199,18 @@ test "a numbered ice's card outlasts a double Enter, and then leads to another i
   expect tab.texts(css("hgroup b")) != [title]
 }
 
+test "a numbered ice's card says what the next star takes" {
+  set_time_limit(120s)
+  tab = open_game(address: "/?ice=9")
+  cross(tab, "spear push scope trick season")
+  expect card(tab)[1] == "205 breath in 5 words" and tab.count(css(".arrival .earned")) == 1
+  expect card(tab).last() == "Cross in 157 for a second star."
+  tab.click("Cross again")
+  cross(tab, "apron pain fence hour")
+  expect card(tab)[1] == "111 breath in 4 words" and tab.count(css(".arrival .earned")) == 2
+  expect card(tab).last() == "Cross in 105 for a third star."
+}
+
 test "with a best on every number but one, Another ice finds that one" {
   set_time_limit(120s)
   bests = List

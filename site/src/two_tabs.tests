@@ -87,6 +87,14 @@ test "a tab that missed another's words on the same ice shows them, and stays on
   expect log(tab) == ["PIANO 26"] and tab.value("Word") == "ace"
 }
 
+test "a tab that finds that another has got across shows the card as if it had just arrived" {
+  tab = open_game()
+  progress = `{"entries":{"anadyr":{"words":["SEAS","REASON"],"best":49}}}`
+  tab.store(:local, "logbook", progress, is_heard: false)
+  spell(tab, "mat")
+  expect tab.is_focused("On to St. Lawrence Island")
+}
+
 // Every way that the page has of changing a crossing.
 type Change = crack | undo | start_over | cross_again
 
