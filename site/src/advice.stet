@@ -102,18 +102,30 @@ pub fn no_hint() -> Advice {
   Advice { text: "No one everyday word moves them on from here. Try two together, or Undo." }
 }
 
-pub fn changed_elsewhere() -> Advice {
-  Advice { text: "Another tab has changed this crossing. Here it is as it stands." }
-}
-
 pub const bad_number = "Choose ice from 1 to {numbered.last}."
 
-// What went wrong as the page opened, if anything did.
-pub fn on_opening(is_damaged: Bool, is_bad_link: Bool) -> Advice? {
-  var notices = List<Str>()
-  if is_damaged { notices.push("Some saved progress couldn't be read.") }
-  if is_bad_link { notices.push(bad_number) }
-  if notices.is_empty() { none } else { Advice { text: notices.join(" "), tone: :bad } }
+// What went wrong in reading the saved progress and the link.
+pub data Notices { is_damaged: Bool = false, is_bad_link: Bool = false }
+
+pub fn on_opening(notices: Notices) -> Advice? {
+  var sentences = List<Str>()
+  if notices.is_damaged { sentences.push("Some saved progress couldn't be read.") }
+  if notices.is_bad_link { sentences.push(bad_number) }
+  if sentences.is_empty() { none } else { Advice { text: sentences.join(" "), tone: :bad } }
+}
+
+// What came of the player's last try at changing the crossing. Starting over has nothing to tell,
+// unless another tab got there first.
+pub type Outcome = cracked(Advice) | undone(word: Text) | changed_elsewhere
+
+pub fn on_outcome(outcome: Outcome) -> Advice {
+  match outcome {
+    :cracked(advice) => advice
+    :undone(word) => Advice { text: "{word} is taken back." }
+    :changed_elsewhere => Advice {
+      text: "Another tab has changed this crossing. Here it is as it stands.",
+    }
+  }
 }
 
 // With less than this, few words are within the mother's means.

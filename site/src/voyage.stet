@@ -2,7 +2,7 @@
 import storage
 import unicode
 import worker
-import ./advice { Advice }
+import ./advice { Notices, Outcome }
 import ./rules/hints { Hint }
 import ./rules/logbook { Logbook }
 import ./rules/numbered { IceNumber }
@@ -21,11 +21,6 @@ live saved = storage.slot(
   on.outside_change: catch_up(),
 )
 
-// Whether to say that some progress couldn't be read, and that the link's number is no ice's. Both
-// last until the player types or acts.
-var reports_damage = finds_damage()
-var reports_bad_link = false
-
 pub live book = @saved.value
 pub live passage = @book.chosen()
 pub live played = @book.entry(@passage).words
@@ -40,37 +35,47 @@ live flaw = words.flaw(@word)
 pub live plan = if @flaw is none { @game.plan(@word) } else { none }
 pub live can_crack = @game.refusal(@word, @plan) is none
 
-// What to say while the field is empty, in place of the usual advice.
-var news: Advice? = none
-pub live has_just_arrived = @game.has_arrived() and @news is not none
+// These last until the player types or acts, which calls `dismiss_notices`.
+var notices = Notices { is_damaged: finds_damage() }
 
-// The hint for the ice as it is now, once one has been asked for.
-var hint: Hint? = none
+// These last until the ice changes, which calls `leave_position`. `:no_hint` also goes when the
+// field changes.
+var outcome: Outcome? = none
+var search = Search.not_asked
 
-// Whether to say that there's no hint, which lasts until the field or the ice changes.
-var reports_no_hint = false
+type Search = not_asked | found(Hint) | no_hint
 
-pub live status = if advice.on_opening(@reports_damage, @reports_bad_link) is some(notice) {
+// Whether they're across as the outcome of a press in this tab. It's false for a finished crossing
+// that was only opened, whose card mustn't take the focus from whatever opened it.
+pub live has_just_arrived = @game.has_arrived() and @outcome is not none
+
+// The first of these that applies hides the rest, which may show again once it's gone.
+pub live status = if advice.on_opening(@notices) is some(notice) {
   notice
-} else if @reports_no_hint {
+} else if @search is :no_hint {
   advice.no_hint()
 } else if @word.is_empty() {
-  @news else advice.on_waiting(@passage, @game)
+  @outcome.map(advice.on_outcome) else advice.on_waiting(@passage, @game)
 } else if @flaw is some(flaw) {
   advice.on_flaw(flaw)
-} else if @hint is some(hint) and hint.word != @word and hint.word.starts_with(@word) {
+} else if @search is :found(hint) and hint.word != @word and hint.word.starts_with(@word) {
   advice.on_clue(@game, hint, @word, @plan)
 } else {
   advice.on_typing(@game, @word, @plan)
 }
 
-pub fn dismiss_notices() {
-  @reports_damage = false
-  @reports_bad_link = false
+pub fn dismiss_notices() { @notices = Notices {} }
+
+// The outcome, the hint and the show are all about the ice as it was, so they go together.
+fn leave_position() {
+  @outcome = none
+  @search = :not_asked
+  give_clue.stop()
+  show.cancel()
 }
 
 pub fn set_typed(text: Str) {
-  if text != @typed { @reports_no_hint = false }
+  if text != @typed and @search is :no_hint { @search = :not_asked }
   @typed = text
   dismiss_notices()
 }
@@ -91,7 +96,7 @@ pub fn crack() -> Bool {
   stops = @plan?.stops else panic("a word that can be cracked has a plan")
   if not record(@passage, @played, @moves.map(move => move.word) + [@word]) { return false }
   @typed = ""
-  @news = advice.on_cracking(before, @game)
+  @outcome = :cracked(advice.on_cracking(before, @game))
   show.begin(before, @game, stops)
   true
 }
@@ -100,19 +105,20 @@ pub fn crack() -> Bool {
 pub action give_clue() {
   skip if running
 
-  if @hint is none {
+  if @search is not :found(_) {
     (here, so_far) = (@passage, @crossing)
-    @hint =
+    found =
       await worker.run(() => hints.for_player(here, so_far)) else hints.for_player(here, so_far)
+    @search = if found is some(hint) { :found(hint) } else { :no_hint }
   }
 
-  if @hint is some(hint) { set_typed(hint.next_clue(@word)) } else { @reports_no_hint = true }
+  if @search is :found(hint) { set_typed(hint.next_clue(@word)) }
 }
 
 pub fn undo() {
   last = @moves.last() else return
   if not record(@passage, @played, @moves[..@moves.size - 1].map(move => move.word)) { return }
-  @news = Advice { text: "{last.word} is taken back." }
+  @outcome = :undone(last.word)
 }
 
 // `seen` is what `played` was when the player chose to clear it.
@@ -123,9 +129,8 @@ pub fn start_over(chosen: Passage, seen: [Text]) {
 
 pub fn go_to(next: Passage) {
   if next == @passage { return }
-  @saved.change(it => it.choose(next))
-  @typed = ""
-  forget_last_word()
+  switch_to(next)
+  dismiss_notices()
 }
 
 pub fn go_to_another(current: IceNumber) {
@@ -133,11 +138,18 @@ pub fn go_to_another(current: IceNumber) {
   go_to(:ice(others[Random.below(others.size)]))
 }
 
-// This is no act of the player's, who hasn't yet seen any notice of damage.
+// This is no act of the player's, so it dismisses no notice.
 pub fn open_link(number: IceNumber?) {
-  was_damaged = @reports_damage
-  if number is some(chosen) { go_to(:ice(chosen)) } else { @reports_bad_link = true }
-  @reports_damage = was_damaged
+  match number {
+    some(chosen) => if @passage != :ice(chosen) { switch_to(:ice(chosen)) }
+    none => @notices.is_bad_link = true
+  }
+}
+
+fn switch_to(next: Passage) {
+  @saved.change(it => it.choose(next))
+  @typed = ""
+  leave_position()
 }
 
 // A tab that was frozen hasn't heard what the others saved, and only finds out here.
@@ -148,8 +160,9 @@ fn record(chosen: Passage, seen: [Text], all_words: [Text]) -> Bool {
     it.record(chosen, seen, all_words)
   })
 
-  forget_last_word()
-  if not is_recorded { @news = advice.changed_elsewhere() }
+  leave_position()
+  dismiss_notices()
+  if not is_recorded { @outcome = :changed_elsewhere }
   is_recorded
 }
 
@@ -158,15 +171,6 @@ fn finds_damage() -> Bool {
 }
 
 fn catch_up() {
-  forget_last_word()
-  @reports_damage = finds_damage()
-}
-
-fn forget_last_word() {
-  dismiss_notices()
-  @news = none
-  @hint = none
-  @reports_no_hint = false
-  give_clue.stop()
-  show.cancel()
+  leave_position()
+  @notices = Notices { is_damaged: finds_damage() }
 }
