@@ -2,10 +2,12 @@
 import widgets/dialog
 import widgets/tabs
 import widgets/tooltips
+import ./arrival { Arrival }
 import ./board { Board }
-import ./journey { Arrival, LegPicker }
+import ./extra_press
 import ./links
 import ./options { Options }
+import ./picker { Picker }
 import ./sharing { BrowserCopier, Copier }
 import ./show
 import ./tools { Moves, Tools }
@@ -23,7 +25,7 @@ view Page() {
     class="game dark"
     role="presentation"
     on.keydown={
-      journey.ignore_extra_press(event)
+      extra_press.ignore(event)
       word_bar.catch_typing(event)
     }
     on.click={voyage.dismiss_notices()}
@@ -36,7 +38,7 @@ view Page() {
           <span class="tally">"{voyage.game.spent} breath spent, par {voyage.passage.par()}"</span>
         </p>
       </hgroup>
-      <LegPicker/>
+      <Picker/>
       <Options/>
     </header>
     <main>

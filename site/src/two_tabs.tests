@@ -123,3 +123,12 @@ test "nothing that a tab does replaces words that it never showed, or takes it t
   tab.press_in("Word", "escape")
   expect status_line(tab) == "Another tab has changed this crossing. Here it is as it stands."
 }
+
+test "Cross again keeps the focus when another tab goes to a card of another kind" {
+  entries =
+    `"entries":{"anadyr":{"words":["CLAM","TALENT"]},"ice_9":{"words":["PIANO","CHORD","ACE"]}}`
+  tab = open_game(saved: "\{{entries}}")
+  tab.focus("Cross again")
+  tab.store(:local, "logbook", "\{\"ice\":9,{entries}}")
+  expect tab.is_visible("Ice 9 is behind them") and tab.is_focused("Cross again")
+}

@@ -33,7 +33,8 @@ pub fn Logbook.choose(edit self, passage: Passage) {
       @leg = leg
       @ice = none
     }
-    // A choice that's damaged falls back to the first leg.
+    // If the saved `ice` is ever unreadable, the player lands on `leg`. A damaged choice has to
+    // fall back to the first leg, so the leg that they were on before isn't kept.
     :ice(number) => {
       @leg = :anadyr
       @ice = number

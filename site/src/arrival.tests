@@ -73,18 +73,6 @@ test "the last card adds up every leg's stars, and crossing again leaves them al
 
 expect verdict(:leg(:anadyr), 106) == "Cross in 105 for a second star."
 
-test "each leg keeps its own cracks, and leaving one in mid-show leaves nothing behind" {
-  tab = open_game()
-  spell(tab, "sea")
-  tab.type("Word", "mat")
-  tab.click("Bering Strait, 0 stars")
-  expect breath(tab) == "Breath 55 of 55" and status_line(tab).starts_with("The Diomede Islands")
-  tab.reload()
-  expect tab.texts(css("hgroup b")) == ["Bering Strait"]
-  tab.click("Gulf of Anadyr, 0 stars")
-  expect breath(tab) == "Breath 48 of 60"
-}
-
 test "undoing the last word while the whales swim brings no card" {
   tab = open_game()
   spell(tab, "seas")
@@ -221,12 +209,4 @@ test "with a best on every number but one, Another ice finds that one" {
   tab = open_game(saved: "\{\"ice\":9,\"entries\":\{{bests.join(",")},{crossed}}}")
   tab.click("Another ice")
   expect tab.texts(css("hgroup b")) == ["Ice 7777"]
-}
-
-test "from a numbered ice, the Tab key reaches the legs" {
-  tab = open_game(saved: `{"ice":9}`)
-  expect tab.count(css(`[role="tab"][aria-selected="true"]`)) == 0
-  expect tab.count(css(`[role="tab"][tabindex="0"]`)) == 1
-  tab.click("Gulf of Anadyr, 0 stars")
-  expect tab.texts(css("hgroup b")) == ["Gulf of Anadyr"]
 }

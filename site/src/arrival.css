@@ -1,0 +1,63 @@
+.arrival {
+  position: absolute;
+  top: 50%;
+  left: max(1.25rem, 50% - 37rem);
+  translate: 0 -50%;
+  display: grid;
+  justify-items: center;
+  gap: 0.6rem;
+  width: 23rem;
+  max-height: calc(100% - 1rem);
+  overflow-y: auto;
+  padding: 1.5rem 1.5rem 0;
+  border-radius: 1rem;
+  background: var(--night);
+  box-shadow: 0 1rem 3rem rgb(0 10 20 / 0.5);
+  text-align: center;
+}
+
+.arrival :global(.stars) { gap: 0.4rem; font-size: 2.1rem }
+.arrival :global(.moves) { justify-content: center }
+h2 { margin: 0; font-size: 1.55rem; font-weight: 500; text-wrap: balance }
+p { margin: 0 }
+.score { font-size: 1.15rem; font-weight: 700 }
+.goal { color: #b9d0df }
+.total { color: var(--gold) }
+.lore { padding-top: 0.7rem; border-top: 1px solid #1d3d55; font: italic 1.02rem / 1.4 var(--font-heading); color: #cdeaf4 }
+
+/* The buttons stay in view, so giving one the focus doesn't scroll the stars out of a short card. */
+.choices {
+  position: sticky;
+  bottom: 0;
+  justify-self: stretch;
+  display: flex;
+  flex-wrap: wrap;
+  justify-content: center;
+  gap: 0.4rem;
+  padding-block: 0.4rem 1rem;
+  background: var(--night);
+}
+
+@media (prefers-reduced-motion: no-preference) {
+  .arrival { animation: surface 0.5s ease-out }
+}
+
+@keyframes surface {
+  from { opacity: 0; scale: 0.94 }
+}
+
+@media (max-width: 700px) {
+  .arrival { inset: auto 0.75rem 0.5rem; translate: none; width: auto; padding: 1rem 1rem 0 }
+}
+
+@media (max-width: 400px) {
+  .of-three { column-gap: 0.2rem }
+  .of-three :global(button) { padding-inline: 0.45rem; font-size: 0.8rem }
+}
+
+@media (max-height: 480px) and (560px <= width < 640px) {
+  .arrival { gap: 0.2rem; padding-top: 0.6rem }
+  .arrival :global(.stars) { font-size: 1.5rem }
+  h2, .score { font-size: 1.05rem }
+  .choices { padding-bottom: 0.5rem }
+}

@@ -1,0 +1,52 @@
+nav { --stop: 2.5rem; --gap: 0.5rem; grid-area: legs; justify-self: center; display: flex; align-items: center; gap: calc(var(--gap) + 0.25rem) }
+nav :global([role="tablist"]) { gap: var(--gap); margin: 0; padding: 0; overflow: visible; border: 0; box-shadow: none }
+
+nav :global([role="tab"]) {
+  position: relative;
+  width: var(--stop);
+  height: auto;
+  margin: 0;
+  padding: 0.1rem 0;
+  border: 0;
+  border-radius: 0.5rem;
+  background: none;
+  box-shadow: none;
+}
+
+.stop { display: grid; justify-items: center; gap: 0.15rem; width: 100% }
+
+/* A dotted line joins each bead to the one before it. */
+nav :global([role="tab"] + [role="tab"])::before {
+  content: "";
+  position: absolute;
+  top: 0.95rem;
+  right: calc(50% + 1rem);
+  width: calc(var(--stop) + var(--gap) - 2rem);
+  border-top: 2px dotted #47708d;
+}
+
+.bead {
+  display: grid;
+  place-items: center;
+  width: 1.8rem;
+  height: 1.8rem;
+  border: 1.5px solid #47708d;
+  border-radius: 50%;
+  color: #b9d0df;
+  font-size: 0.9rem;
+  font-weight: 700;
+}
+
+.stop:hover .bead { border-color: #cdeaf4 }
+.crossed .bead { border-color: #14607f; background: #14607f; color: white }
+.current .bead { border-color: #e9f4f8; background: #e9f4f8; color: var(--night) }
+
+/* The beads close up, to leave room for the daily ice. */
+@media (max-width: 430px), (560px <= width < 900px) and (max-height: 480px), (760px < width < 900px) {
+  nav { --stop: 2.05rem; --gap: 0.05rem }
+  nav :global(.stars) { font-size: 0.52rem }
+}
+
+@media (360px <= width <= 430px) {
+  nav { --gap: 0.4rem }
+}
