@@ -3,15 +3,32 @@
 @palette { color: #3fb6d8 }
 
 :root {
+  /* Backgrounds and edges */
   --night: #081c2b;
+  --field: #0f2c42;
+  --raised: #143650;
+  --raised-edge: #1d4561;
+  --divider: #1d3d55;
+  --unchosen-edge: #47708d;
+
+  /* Text and highlights */
+  --soft-text: #b9d0df;
+  --soft-coral: #ffa48f;
   --gold: #ffc43d;
   --coral: #ff7a5c;
+
+  /* These match the canvas, whose own colors are in src/picture/. */
+  --ice: #e9f4f8;
+  --ice-edge: #7cc4d9;
+  --frost: #cdeaf4;
+  --sea: #14607f;
+
   --font-heading: "Iowan Old Style", "Palatino Linotype", Palatino, Georgia, serif;
 }
 
 body { background: var(--night) }
-dialog { border-color: #1d3d55; background: var(--night) }
-.ghost:hover:enabled { background: #143650 }
+dialog { border-color: var(--divider); background: var(--night) }
+.ghost:hover:enabled { background: var(--raised) }
 
 .game {
   display: grid;
@@ -31,7 +48,7 @@ dialog { border-color: #1d3d55; background: var(--night) }
 hgroup { grid-area: title; white-space: nowrap }
 h1 { margin: 0; font-size: 1.35rem; font-weight: 500; line-height: 1.2 }
 hgroup p { display: flex; gap: 0.7rem; margin: 0; font-size: 0.9rem; color: #9db8ca }
-hgroup b { color: #cdeaf4 }
+hgroup b { color: var(--frost) }
 
 main { position: relative; display: grid; grid-template: minmax(0, 1fr) auto / minmax(0, 1fr) }
 .board, canvas { position: absolute; inset: 0; margin: 0; padding: 0; width: 100%; height: 100%; touch-action: manipulation }
@@ -49,7 +66,7 @@ main > .board { position: relative }
 
 #status { grid-area: status; margin: 0; font-size: 1.05rem; text-align: center }
 .tone-good { color: #7ff0c0 }
-.tone-bad { color: #ffa48f }
+.tone-bad { color: var(--soft-coral) }
 
 /* The words have a strip of their own, under the ice. A long list scrolls, and starts at its end. */
 .log { display: flex; flex-direction: column-reverse; min-height: 1.5rem; max-height: 3.3rem; margin: 0.4rem 1.25rem 0; overflow-y: auto }

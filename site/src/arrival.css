@@ -21,9 +21,9 @@
 h2 { margin: 0; font-size: 1.55rem; font-weight: 500; text-wrap: balance }
 p { margin: 0 }
 .score { font-size: 1.15rem; font-weight: 700 }
-.goal { color: #b9d0df }
+.goal { color: var(--soft-text) }
 .total { color: var(--gold) }
-.lore { padding-top: 0.7rem; border-top: 1px solid #1d3d55; font: italic 1.02rem / 1.4 var(--font-heading); color: #cdeaf4 }
+.lore { padding-top: 0.7rem; border-top: 1px solid var(--divider); font: italic 1.02rem / 1.4 var(--font-heading); color: var(--frost) }
 
 /* The buttons stay in view, so giving one the focus doesn't scroll the stars out of a short card. */
 .choices {

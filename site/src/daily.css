@@ -1,6 +1,6 @@
-.daily { gap: 0.4rem; padding-inline: 0.7rem; border: 1.5px solid #47708d; background: none; color: #b9d0df; white-space: nowrap }
-.daily:hover { border-color: #cdeaf4 }
-.daily.current { border-color: #e9f4f8; background: #e9f4f8; color: var(--night) }
+.daily { gap: 0.4rem; padding-inline: 0.7rem; border: 1.5px solid var(--unchosen-edge); background: none; color: var(--soft-text); white-space: nowrap }
+.daily:hover { border-color: var(--frost) }
+.daily.current { border-color: var(--ice); background: var(--ice); color: var(--night) }
 
 .chooser { width: min(22rem, 100vw - 1.5rem); padding: 1rem 1.25rem 0.75rem }
 .heading { display: flex; align-items: center; gap: 0.5rem }
@@ -11,8 +11,8 @@ p { margin: 0 }
 
 form { display: flex; flex-direction: row; align-items: end; gap: 0.5rem; margin: 0 }
 label { flex: 1; min-width: 0; margin: 0 }
-input { background: #0f2c42 }
-form button { align-self: end; margin: 0; border-color: #1d4561; background: #143650 }
+input { background: var(--field) }
+form button { align-self: end; margin: 0; border-color: var(--raised-edge); background: var(--raised) }
 #daily-refusal { min-height: 1.5em; margin-top: 0.4rem }
 
 @media (max-width: 1150px), (max-height: 480px) {

@@ -22,7 +22,7 @@ nav :global([role="tab"] + [role="tab"])::before {
   top: 0.95rem;
   right: calc(50% + 1rem);
   width: calc(var(--stop) + var(--gap) - 2rem);
-  border-top: 2px dotted #47708d;
+  border-top: 2px dotted var(--unchosen-edge);
 }
 
 .bead {
@@ -30,16 +30,16 @@ nav :global([role="tab"] + [role="tab"])::before {
   place-items: center;
   width: 1.8rem;
   height: 1.8rem;
-  border: 1.5px solid #47708d;
+  border: 1.5px solid var(--unchosen-edge);
   border-radius: 50%;
-  color: #b9d0df;
+  color: var(--soft-text);
   font-size: 0.9rem;
   font-weight: 700;
 }
 
-.stop:hover .bead { border-color: #cdeaf4 }
-.crossed .bead { border-color: #14607f; background: #14607f; color: white }
-.current .bead { border-color: #e9f4f8; background: #e9f4f8; color: var(--night) }
+.stop:hover .bead { border-color: var(--frost) }
+.crossed .bead { border-color: var(--sea); background: var(--sea); color: white }
+.current .bead { border-color: var(--ice); background: var(--ice); color: var(--night) }
 
 /* The beads close up, to leave room for the daily ice. */
 @media (max-width: 430px), (560px <= width < 900px) and (max-height: 480px), (760px < width < 900px) {

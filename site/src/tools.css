@@ -7,13 +7,13 @@
   margin: 0;
   padding: 0.1rem 0.65rem;
   border-radius: 1rem;
-  background: #143650;
+  background: var(--raised);
   font-size: 0.85rem;
   font-weight: 700;
   letter-spacing: 0.06em;
 }
 
-.moves small { color: #ffa48f; font-size: inherit; font-weight: 400; letter-spacing: 0 }
+.moves small { color: var(--soft-coral); font-size: inherit; font-weight: 400; letter-spacing: 0 }
 
 @media (max-width: 760px), (max-height: 480px) {
   .tools { gap: 0 }

@@ -15,13 +15,13 @@ input {
   letter-spacing: min(0.22em, (var(--room) - 6.5em) / 7);
   text-align: center;
   text-transform: uppercase;
-  background: #0f2c42;
+  background: var(--field);
 }
 
 input::placeholder { font-size: min(1rem, var(--room) / 9); font-weight: 400; letter-spacing: 0; text-transform: none }
 
 button { align-self: center }
-.crack { height: 3rem; padding-inline: 1.3rem; border-color: #1d4561; background: #143650; color: #b9d0df; font-size: 1.05rem; font-weight: 700 }
+.crack { height: 3rem; padding-inline: 1.3rem; border-color: var(--raised-edge); background: var(--raised); color: var(--soft-text); font-size: 1.05rem; font-weight: 700 }
 .crack.ready { background: var(--coral); border-color: var(--coral); color: #2b0d05 }
 
 @media (prefers-reduced-motion: no-preference) {
