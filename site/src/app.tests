@@ -148,9 +148,18 @@ test "on the smallest phone, either way up, the daily ice fits and its number ca
   expect_fit(tab, width, height)
 }
 
-// These are on both sides of each width and height at which the layout changes.
-const window_widths: List<Int> = [568, 639, 640, 760, 761, 899, 900, 1000, 1001]
-const window_heights = [320, 480, 481]
+// Both sides of each width and height at which layout.css changes anything.
+const edge_widths: List<Int> =
+  [359, 400, 430, 559, 639, 700, 760, 899, 1000, 1150].flat_map(width => [width, width + 1])
+
+const edge_heights = [480, 481]
+
+// The game has to fit a phone of 320 by 568, either way up, and any window that's larger.
+fn windows_of(widths: [Int], heights: [Int]) -> List<(Int, Int)> {
+  heights.flat_map(
+    height => widths.filter(width => max(width, height) >= 568).map(width => (width, height))
+  )
+}
 
 test "the game fits every window, even with the longest title and the longest kind of message" {
   set_time_limit(120s)
@@ -159,7 +168,7 @@ test "the game fits every window, even with the longest title and the longest ki
   for _ in 0..3 { ask_for_hint(tab) }
 
   expect status_line(tab).size > 135
-  windows = window_widths.flat_map(width => window_heights.map(height => (width, height)))
+  windows = windows_of([568] + edge_widths, [320] + edge_heights)
   for (width, height) in windows + small_screens {
     tab.resize(width, height)
     expect_fit(tab, width, height)
@@ -194,12 +203,11 @@ test "on a tablet, a tap at Crack's edge cracks the word" {
   expect log(tab) == ["SEAS 19"]
 }
 
-// Both sides of each width at which any style changes, and a spread between those.
+// The edges, the smallest phone, a wide screen, and a spread between those.
 fn every_window() -> List<(Int, Int)> {
-  changes = [359, 360, 400, 401, 430, 431, 700, 701, 1150, 1151, 1920] + window_widths
-  widths = changes + List.filled_by(25, i => 320 + 40 * i).filter(width => not changes.has(width))
-  widths.map(width => (width, 568))
-    + widths.filter(width => width >= 568).map(width => (width, 320))
+  named = edge_widths + [568, 1920]
+  spread = List.filled_by(25, i => 320 + 40 * i).filter(width => not named.has(width))
+  windows_of(named + spread, [568, 320])
 }
 
 // No word in the list is wider than this one.

@@ -45,19 +45,3 @@ p { margin: 0 }
 @keyframes surface {
   from { opacity: 0; scale: 0.94 }
 }
-
-@media (max-width: 700px) {
-  .arrival { inset: auto 0.75rem 0.5rem; translate: none; width: auto; padding: 1rem 1rem 0 }
-}
-
-@media (max-width: 400px) {
-  .of-three { column-gap: 0.2rem }
-  .of-three :global(button) { padding-inline: 0.45rem; font-size: 0.8rem }
-}
-
-@media (max-height: 480px) and (560px <= width < 640px) {
-  .arrival { gap: 0.2rem; padding-top: 0.6rem }
-  .arrival :global(.stars) { font-size: 1.5rem }
-  h2, .score { font-size: 1.05rem }
-  .choices { padding-bottom: 0.5rem }
-}

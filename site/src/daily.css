@@ -14,7 +14,3 @@ label { flex: 1; min-width: 0; margin: 0 }
 input { background: var(--field) }
 form button { align-self: end; margin: 0; border-color: var(--raised-edge); background: var(--raised) }
 #daily-refusal { min-height: 1.5em; margin-top: 0.4rem }
-
-@media (max-width: 1150px), (max-height: 480px) {
-  .daily { flex-direction: column; gap: 0.1rem; height: auto; padding: 0.2rem 0.3rem; font-size: 0.72rem; line-height: 1.1 }
-}

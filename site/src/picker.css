@@ -40,13 +40,3 @@ nav :global([role="tab"] + [role="tab"])::before {
 .stop:hover .bead { border-color: var(--frost) }
 .crossed .bead { border-color: var(--sea); background: var(--sea); color: white }
 .current .bead { border-color: var(--ice); background: var(--ice); color: var(--night) }
-
-/* The beads close up, to leave room for the daily ice. */
-@media (max-width: 430px), (560px <= width < 900px) and (max-height: 480px), (760px < width < 900px) {
-  nav { --stop: 2.05rem; --gap: 0.05rem }
-  nav :global(.stars) { font-size: 0.52rem }
-}
-
-@media (360px <= width <= 430px) {
-  nav { --gap: 0.4rem }
-}

@@ -14,8 +14,3 @@
 }
 
 .moves small { color: var(--soft-coral); font-size: inherit; font-weight: 400; letter-spacing: 0 }
-
-@media (max-width: 760px), (max-height: 480px) {
-  .tools { gap: 0 }
-  .tools button { flex-direction: column; gap: 0.1rem; height: auto; padding: 0.25rem 0.55rem; font-size: 0.75rem }
-}

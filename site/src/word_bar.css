@@ -46,17 +46,6 @@ button { align-self: center }
 .needed { background: repeating-linear-gradient(120deg, var(--coral) 0 5px, #a8432d 5px 9px) }
 .short .needed { background: #ff4d5e }
 
-@media (max-height: 480px) {
-  input, .crack { height: 2.4rem }
-}
-
-@media (max-height: 480px) and (560px <= width < 640px) {
-  .word { gap: 0.2rem }
-  .crack { padding-inline: 0.7rem; font-size: 0.95rem }
-  .breath p { font-size: 0.78rem }
-  .breath b { font-size: 1rem }
-}
-
 /* A high-contrast theme would take away the backgrounds, which are all that the bar is made of. */
 @media (forced-colors: active) {
   .bar { forced-color-adjust: none; border: 1px solid CanvasText; background: Canvas }
