@@ -29,10 +29,10 @@ pub type Game {
 }
   // The calf is always in open water, and has never been further from air than she can swim.
   claim @sheet.is_clear_at(@chart.route[0])
-  claim is_safe(@sheet, @chart.route, @strength.reach, 0, @place)
+  claim is_safe(@sheet, @chart.route, @strength.reach, @place)
   // The whales never wait where they could go on.
   claim every further in @place + 1..@chart.route.size {
-    not is_safe(@sheet, @chart.route, @strength.reach, 0, further)
+    not is_safe(@sheet, @chart.route, @strength.reach, further)
   }
   // The mother never spends breath that she doesn't have.
   claim 0 <= @breath <= @strength.lungs
@@ -44,12 +44,12 @@ pub fn Game.new(chart: Chart, strength: Strength) -> Game {
   claim result.chart == chart and result.strength == strength and result.sheet == chart.sheet
   claim result.breath == strength.lungs and result.spent == 0
 
-  place = migration.furthest(chart.sheet, chart.route, strength.reach, 0)
+  place = migration.furthest(chart.sheet, chart.route, strength.reach)
   Game { chart, strength, sheet: chart.sheet, place, breath: strength.lungs, spent: 0 }
 }
 
 pub fn Game.has_arrived(self) -> Bool {
-  claim result == is_safe(@sheet, @chart.route, @strength.reach, 0, @chart.route.size - 1)
+  claim result == is_safe(@sheet, @chart.route, @strength.reach, @chart.route.size - 1)
 
   @place == @chart.route.size - 1
 }
@@ -87,9 +87,9 @@ pub fn Game.plan(self, word: Str) -> Plan? {
 
   claim if result is some(plan) {
     plan.place >= @place
-      and is_safe(plan.sheet, @chart.route, @strength.reach, 0, plan.place)
+      and is_safe(plan.sheet, @chart.route, @strength.reach, plan.place)
       and every further in plan.place + 1..@chart.route.size {
-        not is_safe(plan.sheet, @chart.route, @strength.reach, 0, further)
+        not is_safe(plan.sheet, @chart.route, @strength.reach, further)
       }
   }
 
@@ -103,8 +103,8 @@ pub fn Game.plan(self, word: Str) -> Plan? {
     if @sheet.is_clear_at(node) { sheet.is_clear_at(node) }
   }
 
-  prove is_safe(sheet, @chart.route, @strength.reach, 0, @place)
-  place = migration.furthest(sheet, @chart.route, @strength.reach, 0)
+  prove is_safe(sheet, @chart.route, @strength.reach, @place)
+  place = migration.furthest(sheet, @chart.route, @strength.reach)
   Plan { stops, cost: seams.size, sheet, place }
 }
 

@@ -3,25 +3,21 @@ import ./ice { Ground }
 import ./lattice
 import ./passages { Passage }
 
+// A way across in everyday words.
 table solution(leg: Leg) -> Str {
   :anadyr       => "CLAM TALENT"
   :st_lawrence  => "BOAT SMELL MAIL"
   :bering       => "SLUSH AURA CASTLE BOOM"
   :point_hope   => "TERN RUIN PULP LAST"
-  :icy_cape     => "BATH TILT POND DEAD POKE"
+  :icy_cape     => "HAS ATLAS SODA LODGE ANKLE"
   :point_barrow => "BEING BRIDGE RATIO"
   :bathurst     => "FEAT FIST SMOKE CRACK HUSH"
-}
-
-// Icy Cape's solution has DEAD, which players may have saved, but which isn't an everyday word.
-fn everyday_solution(leg: Leg) -> Str {
-  if leg == :icy_cape { "HAS ATLAS SODA LODGE ANKLE" } else { solution(leg) }
 }
 
 test "everyday words can cross each leg for three stars" {
   for leg in Leg.all {
     var game = leg.start()
-    for word in everyday_solution(leg).words() {
+    for word in solution(leg).words() {
       expect (word, hints.is_everyday(word)) == (word, true)
       game.play(word)
     }
@@ -95,8 +91,14 @@ test "each leg's lungs, reach and par, and what its solution takes, are as playe
     (60, 8, 100, 69),
     (55, 7, 120, 98),
     (55, 7, 115, 93),
-    (50, 6, 120, 101),
+    (50, 6, 120, 109),
     (50, 6, 115, 96),
     (45, 6, 145, 130),
   ]
+}
+
+test "a crossing with a word that isn't an everyday one takes what it did when players saved it" {
+  var game = Leg.icy_cape.start()
+  for word in ["BATH", "TILT", "POND", "DEAD", "POKE"] { game.play(word) }
+  expect game.has_arrived() and game.spent == 101
 }

@@ -98,8 +98,9 @@ pub spec fn words_of(moves: [Move]) -> [Text] { moves.map(move => move.word) }
 pub spec fn is_replay(start: Game, played: [Text], crossing: Crossing) -> Bool {
   kept = words_of(crossing.moves)
   kept.size <= played.size
-    and (every i, word in kept { word == words.tidy(played[i]) })
-    and (kept.size == played.size or crossing.game.after(words.tidy(played[kept.size])) is none)
+    and (every i, word in kept { word == words.from_saved(played[i]) })
+    and (kept.size == played.size
+      or crossing.game.after(words.from_saved(played[kept.size])) is none)
     and played_out(start, kept) == crossing.game
     and lists_costs(start, crossing.moves)
 }
@@ -124,7 +125,7 @@ pub fn replay(passage: Passage, played: [Text]) -> Crossing {
     invariant game.spent == moves.sum(move => move.cost)
     invariant lists_costs(passage.start(), moves)
 
-    word = words.tidy(saved)
+    word = words.from_saved(saved)
     spent_before = game.spent
     spec earlier = words_of(moves)
     game.play(word) catch _ { break }
@@ -161,7 +162,7 @@ pub proof fn goes_on_exactly(
   now: Crossing,
 ) {
   require is_replay(start, played, before)
-  require word == words.tidy(word) and before.game.after(word) is not none
+  require word == words.from_saved(word) and before.game.after(word) is not none
   require is_replay(start, words_of(before.moves) + [word], now)
   claim before.game.after(word) == now.game
   claim words_of(now.moves) == words_of(before.moves) + [word]

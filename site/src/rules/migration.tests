@@ -14,13 +14,13 @@ fn with_holes(places: [Int]) -> List<ice.Ground> {
 
 test "the calf goes from pool to pool, up to the first gap that's too long" {
   sheet = Sheet(with_holes([0, 5, 10, 16, 20]))
-  expect furthest(sheet, route(), 4, 0) == 0
-  expect furthest(sheet, route(), 5, 0) == 10
-  expect furthest(sheet, route(), 6, 0) == 20
+  expect furthest(sheet, route(), 4) == 0
+  expect furthest(sheet, route(), 5) == 10
+  expect furthest(sheet, route(), 6) == 20
 }
 
 test "a hole with ice still touching the route is too small to breathe in" (blocked: u8) {
   var ground = with_holes([0, 4])
   ground[route()[4].cells()[blocked % 6]] = :ice
-  expect furthest(Sheet(ground), route(), 5, 0) == 0
+  expect furthest(Sheet(ground), route(), 5) == 0
 }

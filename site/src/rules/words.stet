@@ -1,4 +1,6 @@
-// The built-in list of words.
+// The built-in list of words, and the two ways to read one. Typing is read strictly, since the
+// player can be told of a slip and mend it. A saved word is read leniently, so that a crossing
+// opens if it can.
 
 pub const shortest = 3
 pub const longest = 7
@@ -26,27 +28,9 @@ pub fn from_typing(typed: Str) -> Text {
   typed.trim_chars(space).upper_ascii()
 }
 
-pub type Flaw = not_letters | too_long
-
-// Why this can't be a word or the start of one, whatever is on the ice.
-pub fn flaw(word: Str) -> Flaw? {
-  spec is_letters = every letter in word.bytes { letter is 'A'..='Z' }
-  claim match result {
-    some(:not_letters) => not is_letters
-    some(:too_long) => is_letters and word.size >= 8
-    none => is_letters and word.size <= 7
-  }
-
-  // The page cracks a word by saving it, so it has to read back as itself.
-  claim if result is none { tidy(word) == word }
-
-  if not word.bytes.all(letter => letter is 'A'..='Z') { return :not_letters }
-  if word.size > longest { return :too_long }
-  none
-}
-
-// The letters that a saved word is played as. This drops characters, so it isn't for typing.
-pub fn tidy(saved: Str) -> Text {
+// The letters that a saved word is played as. Any other character is dropped, and so is any letter
+// past the seventh.
+pub fn from_saved(saved: Str) -> Text {
   claim result.size <= longest and every letter in result.bytes { letter is 'A'..='Z' }
   spec letters = saved.upper_ascii().bytes.filter(letter => letter is 'A'..='Z')
   claim result.bytes == letters[..min(letters.size, longest)]
@@ -62,4 +46,23 @@ pub fn tidy(saved: Str) -> Text {
   }
 
   word
+}
+
+pub type Flaw = not_letters | too_long
+
+// Why this can't be a word or the start of one, whatever is on the ice.
+pub fn flaw(word: Str) -> Flaw? {
+  spec is_letters = every letter in word.bytes { letter is 'A'..='Z' }
+  claim match result {
+    some(:not_letters) => not is_letters
+    some(:too_long) => is_letters and word.size >= 8
+    none => is_letters and word.size <= 7
+  }
+
+  // The page cracks a word by saving it, so it has to read back as itself.
+  claim if result is none { from_saved(word) == word }
+
+  if not word.bytes.all(letter => letter is 'A'..='Z') { return :not_letters }
+  if word.size > longest { return :too_long }
+  none
 }

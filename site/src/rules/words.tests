@@ -3,8 +3,10 @@ test "every word in the list is in small letters, and of a length that can be ty
 
   // Taking a word out cuts short any saved crossing that used it.
   expect words.size == 27_991
-  expect words.all(word => shortest <= word.size <= longest and tidy(word).lower_ascii() == word)
-  expect is_word(tidy(words[0])) and is_word(tidy(words[words.size - 1]))
+  expect words.all(
+    word => shortest <= word.size <= longest and from_saved(word).lower_ascii() == word
+  )
+  expect is_word(from_saved(words[0])) and is_word(from_saved(words[words.size - 1]))
 }
 
 expect is_word("ICE") and is_word("WHALES") and is_word("BOWHEAD")
@@ -14,8 +16,8 @@ expect not is_word("ice") and not is_word("ICE\nICEBERG")
 expect from_typing("  Sea s ") == "SEA S" and from_typing("   ") == ""
 expect from_typing("\tpaté") == "\tPATé"
 
-expect tidy(" b0w-héad") == "BWHAD"
-expect tidy("migration") == "MIGRATI"
+expect from_saved(" b0w-héad") == "BWHAD"
+expect from_saved("migration") == "MIGRATI"
 
 // These letters make many words, and many pieces of longer ones.
 test "some letters are a word exactly when they're a whole line of the list" {

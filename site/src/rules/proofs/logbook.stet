@@ -3,7 +3,7 @@ part of logbook
 // A replay drops none of the words that can be played in turn.
 proof fn replays_in_full(start: Game, saved: [Text], crossing: Crossing) {
   require is_replay(start, saved, crossing)
-  require every word in saved { words.tidy(word) == word }
+  require every word in saved { words.from_saved(word) == word }
   require every n in 0..=saved.size { played_out(start, saved[..n]) is not none }
   claim words_of(crossing.moves) == saved
 
