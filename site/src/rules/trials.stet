@@ -22,6 +22,8 @@ pub fn has_grim_word(crossing: Crossing) -> Bool {
 }
 
 // The crossing by the hints as they were in the survey, which had the grim words and no detours.
+// Those words are all that everyday.txt has lost since, so any further change has to be undone
+// here.
 pub fn as_surveyed(start: Game) -> Crossing {
   listed = "{hints.everyday.upper_ascii()} {grim}"
 
