@@ -1,5 +1,5 @@
 // Follows the hints across all 9,999 numbered ice, which the tests only do for some. Run it after
-// any change to the hints, their words or the rules of play. It takes half an hour of one core.
+// any change to the hints, their words or the rules of play. It takes 40 minutes of one core.
 //
 //     stet build slow/check_every_ice.stet && tmp/check_every_ice
 import parallel
